@@ -1,0 +1,83 @@
+// What it means for water, or a person, to be able to get from one cell to another. The claims
+// about flooding and access are stated in these terms. Nothing here runs.
+import ./grid { Cell, Shape }
+
+pub spec data Route { cells: List<Cell> }
+
+// A route goes through cell edges, and all of its cells are open, including its ends.
+pub spec fn is_route(shape: Shape, is_open: [Bool], from: Cell, to: Cell, route: Route) -> Bool {
+  cells = route.cells
+  cells.size > 0
+    and cells[0] == from
+    and cells[cells.size - 1] == to
+    and (every cell in cells { cell < is_open.size and is_open[cell] })
+    and (every i in 1..cells.size { shape.share_edge(cells[i - 1], cells[i]) })
+}
+
+pub spec fn has_route(shape: Shape, is_open: [Bool], from: Cell, to: Cell) -> Bool {
+  opaque
+
+  claim if result {
+    from < is_open.size and is_open[from] and to < is_open.size and is_open[to]
+  }
+
+  any route: Route { is_route(shape, is_open, from, to, route) }
+}
+
+// No step onto an open cell leads out of the region.
+pub spec fn is_closed(shape: Shape, is_open: [Bool], region: [Bool]) -> Bool {
+  region.size == is_open.size and every a in 0..region.size {
+    every b in 0..region.size {
+      if region[a] and is_open[b] and shape.share_edge(a, b) { region[b] }
+    }
+  }
+}
+
+pub proof fn start_route(shape: Shape, is_open: [Bool], from: Cell) {
+  require from < is_open.size and is_open[from]
+  claim has_route(shape, is_open, from, from)
+
+  prove is_route(shape, is_open, from, from, Route { cells: [from] })
+}
+
+pub proof fn extend_route(shape: Shape, is_open: [Bool], from: Cell, to: Cell, next: Cell) {
+  require has_route(shape, is_open, from, to)
+  require shape.share_edge(to, next) and next < is_open.size and is_open[next]
+  claim has_route(shape, is_open, from, next)
+
+  prove every route: Route {
+    if is_route(shape, is_open, from, to, route) { has_route(shape, is_open, from, next) }
+  } by {
+    prove is_route(shape, is_open, from, next, Route { cells: route.cells + [next] })
+  }
+}
+
+pub proof fn opening_keeps_route(shape: Shape, fewer: [Bool], more: [Bool], from: Cell, to: Cell) {
+  require fewer.size == more.size and every cell, is_open in fewer {
+    if is_open { more[cell] }
+  }
+
+  require has_route(shape, fewer, from, to)
+  claim has_route(shape, more, from, to)
+
+  prove every route: Route {
+    if is_route(shape, fewer, from, to, route) { is_route(shape, more, from, to, route) }
+  }
+}
+
+pub proof fn route_stays_inside(
+  shape: Shape,
+  is_open: [Bool],
+  region: [Bool],
+  from: Cell,
+  to: Cell,
+) {
+  require is_closed(shape, is_open, region) and has_route(shape, is_open, from, to) and region[from]
+  claim region[to]
+
+  prove every route: Route {
+    if is_route(shape, is_open, from, to, route) { region[to] }
+  } by {
+    prove every i in 0..route.cells.size { region[route.cells[i]] }
+  }
+}
