@@ -1,0 +1,128 @@
+// Floods a site outward over its lowest passes, to find the level at which each cell joins.
+import ./grid { Cell }
+import ./routes
+import ./sites { Site, raising_dries_nothing }
+
+// Water that tops a pass, and runs down into the lower cell beside it.
+pub data Spill { pass: Cell, into: Cell }
+
+pub type Flood {
+  pub readonly site: Site,
+  // A cell is flooded at every level above this one. It's none if the dam keeps the cell dry.
+  pub readonly join_levels: List<Int?>,
+  pub readonly spills: List<Spill>,  // These are in the order in which they happen.
+}
+  claim @join_levels.size == @site.heights.size
+  claim every cell in 0..@join_levels.size { is_reached(@site, @join_levels, cell) }
+  claim every cell in 0..@join_levels.size { has_spread(@site, @join_levels, cell) }
+  claim @join_levels[@site.start] == @site.heights[@site.start]
+
+// This is the priority flood. The shore holds the cells that have joined but whose neighbors
+// haven't been tried, and the water always goes on from the lowest, so a cell's first level is its
+// final one.
+pub fn Flood.new(take site: Site) -> Flood {
+  claim result.site == old site
+
+  var join_levels: List<Int?> = List.filled(site.heights.size, none)
+  var spills = List<Spill>(), shore = Heap<(Int, Cell)>()
+  join_levels[site.start] = site.heights[site.start]
+  shore.push((site.heights[site.start], site.start), (a, b) => a < b)
+  spec var water = site.heights[site.start]
+  proof routes.start_route(site.shape, site.low_ground(water + 1), site.start)
+  while shore.pop((a, b) => a < b) is some((level, cell)) {
+    invariant is_rising(site, join_levels, shore.items(), water)
+    invariant every other in 0..join_levels.size {
+      is_tracked(site, join_levels, shore.items(), other)
+    }
+
+    spec water = level
+    sides = site.shape.neighbors(cell)
+    for at, side in sides {
+      invariant is_rising(site, join_levels, shore.items(), level) and join_levels[cell] == level
+      invariant every other in 0..join_levels.size {
+        other == cell or is_tracked(site, join_levels, shore.items(), other)
+      }
+
+      invariant every i in 0..at {
+        if sides[i] is some(done) { site.is_dam[done] or join_levels[done] is not none }
+      }
+
+      next = side else continue
+      if site.is_dam[next] or join_levels[next] is not none { continue }
+      next_level = max(level, site.heights[next])
+      proof water_crosses_edge(site, cell, level, next)
+      join_levels[next] = next_level
+      shore.push((next_level, next), (a, b) => a < b)
+      if site.heights[next] < level and site.heights[cell] == level {
+        spills.push(Spill { pass: cell, into: next })
+      }
+    }
+  }
+
+  Flood { site, join_levels, spills }
+}
+
+pub fn Flood.covers(self, cell: Cell, level: Int) -> Bool {
+  require cell < @join_levels.size
+  claim result == @site.floods(cell, level)
+
+  proof join_level_decides(self, cell, level)
+  @join_levels[cell] is some(join_level) and join_level < level
+}
+
+// Water really gets to the cell just above its join level.
+spec fn is_reached(site: Site, join_levels: [Int?], cell: Cell) -> Bool {
+  if join_levels[cell] is some(level) { site.floods(cell, level + 1) } else { true }
+}
+
+// The cell's neighbors join no later than water from this cell would get to them.
+spec fn has_spread(site: Site, join_levels: [Int?], cell: Cell) -> Bool {
+  level = join_levels[cell] else return true
+  every next in 0..join_levels.size {
+    if site.shape.share_edge(cell, next) and not site.is_dam[next] {
+      join_levels[next] is some(next_level) and next_level <= max(level, site.heights[next])
+    }
+  }
+}
+
+spec fn is_tracked(site: Site, join_levels: [Int?], shore: [(Int, Cell)], cell: Cell) -> Bool {
+  has_spread(site, join_levels, cell) or any entry in shore { entry.1 == cell }
+}
+
+// What holds while the water stands at a level, on its way up.
+spec fn is_rising(site: Site, join_levels: [Int?], shore: [(Int, Cell)], water: Int) -> Bool {
+  join_levels.size == site.heights.size
+    and join_levels[site.start] == site.heights[site.start]
+    and is_heap(shore, (a, b) => a < b)
+    and (every entry in shore {
+      entry.1 < join_levels.size and join_levels[entry.1] == entry.0 and entry.0 >= water
+    })
+    and (every cell in 0..join_levels.size { is_reached(site, join_levels, cell) })
+    and (every cell in 0..join_levels.size {
+      if join_levels[cell] is some(level) { level <= max(water, site.heights[cell]) }
+    })
+}
+
+proof fn water_crosses_edge(site: Site, cell: Cell, level: Int, next: Cell) {
+  require site.floods(cell, level + 1)
+    and site.shape.share_edge(cell, next)
+    and not site.is_dam[next]
+  claim site.floods(next, max(level, site.heights[next]) + 1)
+
+  higher = max(level, site.heights[next]) + 1
+  raising_dries_nothing(site, cell, level + 1, higher)
+  routes.extend_route(site.shape, site.low_ground(higher), site.start, cell, next)
+}
+
+pub proof fn join_level_decides(flood: Flood, cell: Cell, level: Int) {
+  require cell < flood.join_levels.size
+  claim flood.site.floods(cell, level) == (flood.join_levels[cell] is some(join) and join < level)
+
+  site = flood.site
+  if flood.join_levels[cell] is some(join) and join < level {
+    raising_dries_nothing(site, cell, join + 1, level)
+  } else if site.floods(cell, level) {
+    joined = flood.join_levels.map(each => each is some(join) and join < level)
+    routes.route_stays_inside(site.shape, site.low_ground(level), joined, site.start, cell)
+  }
+}

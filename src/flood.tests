@@ -1,0 +1,39 @@
+import ./model
+import ./samples { drawn_site, random_site }
+
+fn joins(rows: [Str]) -> List<Text> {
+  levels = Flood(drawn_site(rows)).join_levels.map(join => join.map(level => "{level}") else "-")
+  levels.chunks(rows[0].size).map(row => row.join(""))
+}
+
+test "low ground behind a ridge joins at the height of the ridge" {
+  expect joins(["S152731"]) == ["0155777"]
+}
+
+test "water takes the lowest pass, however far round it is" {
+  expect joins(["S91", "292", "131"]) == ["093", "293", "233"]
+}
+
+test "water doesn't pass through a corner" { expect joins(["S5", "60"]) == ["05", "65"] }
+
+test "the dam, and land that it shuts off, never join" {
+  expect joins(["S1#", "2#0", "#00"]) == ["01-", "2--", "---"]
+}
+
+test "ground below the start joins with it" {
+  site = drawn_site(["S00"])
+  expect Flood(Site { ..site, heights: [-3, -8, -1] }).join_levels == [-3, -3, -1]
+}
+
+test "a spill is recorded where water runs down from a pass" {
+  expect Flood(drawn_site(["S3217"])).spills == [Spill { pass: 1, into: 2 }]
+}
+
+test "the flooded cells are the model's" (seed: u32) {
+  flood = Flood(random_site(seed))
+  for level in -3..15 {
+    for cell, is_wet in model.wet_cells(flood.site, level) {
+      expect flood.covers(cell, level) == is_wet
+    }
+  }
+}

@@ -1,0 +1,29 @@
+// A slow, plain model, written from the rules in NOTES.md. It calls none of the program's code.
+import ./sites { Site }
+
+// Marks the open sources, and then any open cell beside a marked one, until nothing changes.
+pub fn grow(columns: Int, is_open: [Bool], is_source: fn(Int) -> Bool) -> List<Bool> {
+  count = is_open.size
+  var marked = List.filled_by(count, cell => is_open[cell] and is_source(cell)), changed = true
+  while changed {
+    changed = false
+    for cell in 0..count {
+      is_beside = (cell >= columns and marked[cell - columns])
+        or (cell + columns < count and marked[cell + columns])
+        or (cell % columns > 0 and marked[cell - 1])
+        or ((cell + 1) % columns > 0 and marked[cell + 1])
+      if is_beside and is_open[cell] and not marked[cell] {
+        marked[cell] = true
+        changed = true
+      }
+    }
+  }
+
+  marked
+}
+
+pub fn wet_cells(site: Site, level: Int) -> List<Bool> {
+  is_low =
+    List.filled_by(site.heights.size, cell => site.heights[cell] < level and not site.is_dam[cell])
+  grow(site.shape.columns, is_low, cell => cell == site.start)
+}

@@ -1,0 +1,41 @@
+// The site of a reservoir, and the rule for what floods there.
+import ./grid { Cell, Shape }
+import ./routes
+
+pub data Site { shape: Shape, heights: List<Int>, is_dam: List<Bool>, start: Cell }
+  where heights.size == shape.cell_count()
+    and is_dam.size == heights.size
+    and start < heights.size
+    and not is_dam[start]
+
+// For each cell, whether water at this level could stand on it, if it got there.
+pub spec fn Site.low_ground(self, level: Int) -> [Bool] {
+  opaque
+
+  claim result.size == @heights.size
+  claim every cell, is_low in result { is_low == (@heights[cell] < level and not @is_dam[cell]) }
+
+  range_list(0, @heights.size).map(cell => @heights[cell] < level and not @is_dam[cell])
+}
+
+// The rule itself: a cell floods if there's a route to it from the start, over low ground.
+pub spec fn Site.floods(self, cell: Cell, level: Int) -> Bool {
+  routes.has_route(@shape, @low_ground(level), @start, cell)
+}
+
+pub spec fn Site.escapes(self, level: Int) -> Bool {
+  any cell in 0..@heights.size { @shape.is_on_rim(cell) and @floods(cell, level) }
+}
+
+pub proof fn raising_dries_nothing(site: Site, cell: Cell, level: Int, higher: Int) {
+  require level <= higher and site.floods(cell, level)
+  claim site.floods(cell, higher)
+
+  routes.opening_keeps_route(
+    site.shape,
+    site.low_ground(level),
+    site.low_ground(higher),
+    site.start,
+    cell,
+  )
+}
