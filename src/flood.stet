@@ -6,6 +6,9 @@ import ./sites { Site, raising_dries_nothing }
 // Water that tops a pass, and runs down into the lower cell beside it.
 pub data Spill { pass: Cell, into: Cell }
 
+// The cell on the rim that water reaches first, and the highest level at which it doesn't.
+pub data Outlet { cell: Cell, level: Int }
+
 pub type Flood {
   pub readonly site: Site,
   // A cell is flooded at every level above this one. It's none if the dam keeps the cell dry.
@@ -68,6 +71,50 @@ pub fn Flood.covers(self, cell: Cell, level: Int) -> Bool {
 
   proof join_level_decides(self, cell, level)
   @join_levels[cell] is some(join_level) and join_level < level
+}
+
+// Returns none if the dam closes the water in. Of the rim cells that join first, it names the
+// lowest.
+pub fn Flood.outlet(self) -> Outlet? {
+  claim every level: Int {
+    @site.escapes(level) == (result is some(outlet) and outlet.level < level)
+  }
+
+  var found: Outlet? = none
+  for cell, join_level in @join_levels {
+    invariant if found is some(outlet) {
+      outlet.cell < cell
+        and @site.shape.is_on_rim(outlet.cell)
+        and @join_levels[outlet.cell] == outlet.level
+    }
+
+    invariant every done in 0..cell {
+      if @site.shape.is_on_rim(done) and @join_levels[done] is some(join) {
+        found is some(outlet) and outlet.level <= join
+      }
+    }
+
+    level = join_level else continue
+    if not @site.shape.is_on_rim(cell) { continue }
+    if found is some(best)
+        and (best.level, @site.heights[best.cell]) <= (level, @site.heights[cell]) {
+      continue
+    }
+
+    found = Outlet { cell, level }
+  }
+
+  prove every level: Int {
+    @site.escapes(level) == (found is some(outlet) and outlet.level < level)
+  } by {
+    prove every cell in 0..@join_levels.size {
+      @site.floods(cell, level) == (@join_levels[cell] is some(join) and join < level)
+    } by {
+      join_level_decides(self, cell, level)
+    }
+  }
+
+  found
 }
 
 // Water really gets to the cell just above its join level.

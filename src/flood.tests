@@ -37,3 +37,12 @@ test "the flooded cells are the model's" (seed: u32) {
     }
   }
 }
+
+test "the outlet is the lowest of the rim cells that join first" {
+  expect Flood(drawn_site(["99949", "9S421", "99999"])).outlet() == Outlet { cell: 9, level: 4 }
+}
+
+test "a start on the rim is its own outlet, and a ring of dam has none" {
+  expect Flood(drawn_site(["S9", "99"])).outlet() == Outlet { cell: 0, level: 0 }
+  expect Flood(drawn_site(["0#0", "#S#", "0#0"])).outlet() is none
+}

@@ -27,3 +27,24 @@ pub fn wet_cells(site: Site, level: Int) -> List<Bool> {
     List.filled_by(site.heights.size, cell => site.heights[cell] < level and not site.is_dam[cell])
   grow(site.shape.columns, is_low, cell => cell == site.start)
 }
+
+pub fn is_outermost(site: Site, cell: Int) -> Bool {
+  columns = site.shape.columns
+  cell < columns
+    or cell >= site.heights.size - columns
+    or cell % columns == 0
+    or (cell + 1) % columns == 0
+}
+
+// The flooded cells and the sum of their depths, or none if water escapes.
+pub fn stored(site: Site, level: Int) -> (Int, Int)? {
+  var cells = 0, volume = 0
+  for cell, is_wet in wet_cells(site, level) {
+    if not is_wet { continue }
+    if is_outermost(site, cell) { return none }
+    cells += 1
+    volume += level - site.heights[cell]
+  }
+
+  (cells, volume)
+}
