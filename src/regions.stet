@@ -1,0 +1,110 @@
+// Finds the cells that are joined to one another through cell edges.
+import ./grid { Cell, Shape }
+import ./routes
+
+pub spec fn is_joined(shape: Shape, is_open: [Bool], seeds: [Cell], cell: Cell) -> Bool {
+  any seed in seeds { routes.has_route(shape, is_open, seed, cell) }
+}
+
+// Closes every open cell that has a route from a seed, and returns those cells. It takes time for
+// just that region, so a caller can split a whole grid by removing one region after another.
+pub fn remove_region(shape: Shape, edit is_open: List<Bool>, seeds: [Cell]) -> List<Cell> {
+  require is_open.size == shape.cell_count()
+  claim is_open.size == old is_open.size
+  claim every cell, was_open in old is_open {
+    is_open[cell] == (was_open and not is_joined(shape, old is_open, seeds, cell))
+  }
+
+  var region = List<Cell>()
+  for at, seed in seeds {
+    invariant is_removed(shape, old is_open, is_open, seeds, region)
+    invariant every i in 0..at { seeds[i] < is_open.size and not is_open[seeds[i]] }
+
+    if not is_open[seed] { continue }
+    proof routes.start_route(shape, old is_open, seed)
+    is_open[seed] = false
+    region.push(seed)
+  }
+
+  var visited: Size = 0
+  while visited < region.size {
+    invariant is_removed(shape, old is_open, is_open, seeds, region) and visited <= region.size
+    invariant every seed in seeds { seed < is_open.size and not is_open[seed] }
+    invariant every i in 0..visited { is_shut_in(shape, is_open, region[i]) }
+
+    cell = region[visited]
+    sides = shape.neighbors(cell)
+    for at, side in sides {
+      invariant is_removed(shape, old is_open, is_open, seeds, region)
+      invariant visited < region.size and region[visited] == cell
+      invariant every seed in seeds { seed < is_open.size and not is_open[seed] }
+      invariant every i in 0..visited { is_shut_in(shape, is_open, region[i]) }
+      invariant every i in 0..at {
+        if sides[i] is some(done) { not is_open[done] }
+      }
+
+      next = side else continue
+      if not is_open[next] { continue }
+      proof neighbor_is_joined(shape, old is_open, seeds, cell, next)
+      is_open[next] = false
+      region.push(next)
+    }
+
+    visited += 1
+  }
+
+  proof nothing_joined_is_left(shape, old is_open, is_open, seeds)
+  region
+}
+
+// The region lists the cells that have been closed, and all of them are joined to a seed.
+spec fn is_removed(
+  shape: Shape,
+  was_open: [Bool],
+  is_open: [Bool],
+  seeds: [Cell],
+  region: [Cell],
+) -> Bool {
+  is_open.size == was_open.size
+    and (every cell in region {
+      cell < is_open.size and not is_open[cell] and is_joined(shape, was_open, seeds, cell)
+    })
+    and (every cell in 0..is_open.size { is_open[cell] == was_open[cell] or region.has(cell) })
+}
+
+spec fn is_shut_in(shape: Shape, is_open: [Bool], cell: Cell) -> Bool {
+  every next in 0..is_open.size {
+    if shape.share_edge(cell, next) { not is_open[next] }
+  }
+}
+
+proof fn neighbor_is_joined(shape: Shape, is_open: [Bool], seeds: [Cell], cell: Cell, next: Cell) {
+  require is_joined(shape, is_open, seeds, cell)
+  require shape.share_edge(cell, next) and next < is_open.size and is_open[next]
+  claim is_joined(shape, is_open, seeds, next)
+
+  if seeds.first_where(seed => routes.has_route(shape, is_open, seed, cell)) is some(seed) {
+    routes.extend_route(shape, is_open, seed, cell, next)
+  }
+}
+
+proof fn nothing_joined_is_left(shape: Shape, was_open: [Bool], is_open: [Bool], seeds: [Cell]) {
+  require is_open.size == was_open.size and is_open.size == shape.cell_count()
+  require every seed in seeds { seed < is_open.size and not is_open[seed] }
+  require every cell in 0..is_open.size {
+    if was_open[cell] and not is_open[cell] { is_shut_in(shape, is_open, cell) }
+  }
+
+  claim every cell in 0..is_open.size {
+    if is_joined(shape, was_open, seeds, cell) { not is_open[cell] }
+  }
+
+  removed = range_list(0, is_open.size).map(cell => was_open[cell] and not is_open[cell])
+  prove every cell in 0..is_open.size {
+    if is_joined(shape, was_open, seeds, cell) { removed[cell] }
+  } by {
+    if seeds.first_where(seed => routes.has_route(shape, was_open, seed, cell)) is some(seed) {
+      routes.route_stays_inside(shape, was_open, removed, seed, cell)
+    }
+  }
+}
