@@ -45,6 +45,15 @@ pub fn Shape.is_on_rim(self, cell: Cell) -> Bool {
   row == 1 or row == @rows or column == 1 or column == @columns
 }
 
+pub fn Shape.rim(self) -> List<Cell> {
+  var rim = List<Cell>()
+  for cell in 0..@cell_count() {
+    if @is_on_rim(cell) { rim.push(cell) }
+  }
+
+  rim
+}
+
 // Two cells share an edge if they're one row or one column apart, and not both.
 pub spec fn Shape.share_edge(self, a: Cell, b: Cell) -> Bool {
   rows_apart = (a / @columns - b / @columns).abs()

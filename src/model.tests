@@ -48,3 +48,8 @@ pub fn stored(site: Site, level: Int) -> (Int, Int)? {
 
   (cells, volume)
 }
+
+pub fn walkable_from_rim(site: Site, level: Int) -> List<Bool> {
+  is_dry = wet_cells(site, level).map(is_wet => not is_wet)
+  grow(site.shape.columns, is_dry, cell => is_outermost(site, cell))
+}

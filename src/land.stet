@@ -1,0 +1,79 @@
+// What raising the reservoir does to each cell of land.
+import ./flood { Flood }
+import ./grid { Cell }
+import ./regions
+import ./routes
+import ./sites { Site, raising_dries_nothing }
+
+pub data Raising {
+  present: Int,
+  proposed: Int,
+  entrances: List<Cell>,  // Land has access if someone can walk to it from one of these.
+} where present <= proposed
+
+pub table Fate    | is_flooded: Bool {
+  already_flooded | true
+  newly_flooded   | true
+  keeps_access    | false
+  newly_cut_off   | false
+  already_cut_off | false
+}
+
+pub spec fn dry_ground(site: Site, level: Int) -> [Bool] {
+  opaque
+
+  claim result.size == site.heights.size
+  claim every cell, is_dry in result { is_dry == not site.floods(cell, level) }
+
+  range_list(0, site.heights.size).map(cell => not site.floods(cell, level))
+}
+
+pub spec fn has_access(site: Site, entrances: [Cell], cell: Cell, level: Int) -> Bool {
+  regions.is_joined(site.shape, dry_ground(site, level), entrances, cell)
+}
+
+pub spec fn is_fate(site: Site, raising: Raising, cell: Cell, fate: Fate) -> Bool {
+  was_flooded = site.floods(cell, raising.present)
+  is_flooded = site.floods(cell, raising.proposed)
+  had_access = has_access(site, raising.entrances, cell, raising.present)
+  keeps_access = has_access(site, raising.entrances, cell, raising.proposed)
+  fate.is_flooded == is_flooded
+    and (fate == :already_flooded) == was_flooded
+    and (fate == :newly_flooded) == (is_flooded and not was_flooded)
+    and (fate == :newly_cut_off) == (not is_flooded and had_access and not keeps_access)
+    and (fate == :already_cut_off) == (not is_flooded and not had_access)
+}
+
+pub fn fates(flood: Flood, raising: Raising) -> List<Fate> {
+  claim result.size == flood.site.heights.size
+  claim every cell, fate in result { is_fate(flood.site, raising, cell, fate) }
+
+  was_cut_off = cut_off_cells(flood, raising.entrances, raising.present)
+  is_cut_off = cut_off_cells(flood, raising.entrances, raising.proposed)
+  prove every cell in 0..is_cut_off.size {
+    if flood.site.floods(cell, raising.present) { flood.site.floods(cell, raising.proposed) }
+  } by {
+    raising_dries_nothing(flood.site, cell, raising.present, raising.proposed)
+  }
+
+  List.filled_by(is_cut_off.size, cell => {
+    if flood.covers(cell, raising.present) { return :already_flooded }
+    if flood.covers(cell, raising.proposed) { return :newly_flooded }
+    if was_cut_off[cell] { return :already_cut_off }
+    if is_cut_off[cell] { :newly_cut_off } else { :keeps_access }
+  })
+}
+
+// Says for each cell whether it's dry at this level, and has no access.
+fn cut_off_cells(flood: Flood, entrances: [Cell], level: Int) -> List<Bool> {
+  claim result.size == flood.site.heights.size
+  claim every cell, is_cut_off in result {
+    is_cut_off
+      == (not flood.site.floods(cell, level) and not has_access(flood.site, entrances, cell, level))
+  }
+
+  var is_dry = List.filled_by(flood.join_levels.size, cell => not flood.covers(cell, level))
+  prove is_dry == dry_ground(flood.site, level)
+  _ = regions.remove_region(flood.site.shape, edit is_dry, entrances)
+  is_dry
+}
