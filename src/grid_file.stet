@@ -1,0 +1,46 @@
+// Reads a grid of whole numbers: a line for each row, with commas or else spaces between its cells.
+import ./grid { Position, Shape }
+
+pub data Grid { shape: Shape, values: List<Int> } where values.size == shape.cell_count()
+
+pub type Problem = empty | bad_number(Position) | uneven(row: Int, cells: Int, expected: Int)
+
+pub Problem is Shown {
+  fn text(self) -> Text {
+    match self {
+      :empty => "there's no grid in it"
+      :bad_number(at) =>
+        "row {at.row}, column {at.column} isn't a whole number that fits in 64 bits"
+      :uneven(row, cells, expected) =>
+        "row {row} has {cells.with_noun("cell", "cells")}, but row 1 has {expected}"
+    }
+  }
+}
+
+const byte_order_mark = "\u{feff}"
+
+// A blank line counts as a row unless it's at the end, so that a row's number is its line's.
+pub fn parse(contents: [u8]) -> Grid {
+  text = (contents.strip_prefix(byte_order_mark) else contents).trim_end()
+  if text.is_empty() { fail Problem.empty }
+  var values = List<Int>(), rows = 0, columns = 0
+  for line in text.split('\n') {
+    rows += 1
+    cells = parse_row(line.trim(), rows)
+    if rows == 1 { columns = cells.size }
+    if cells.size != columns { fail Problem.uneven(rows, cells.size, columns) }
+    values.extend(cells)
+  }
+
+  Grid { shape: Shape { rows, columns }, values }
+}
+
+fn parse_row(line: [u8], row: Int) -> List<Int> {
+  fields = if line.has(',') { line.split(',').list() } else { line.words().list() }
+  var cells = List<Int>()
+  for at, field in fields {
+    cells.push(field.trim().to_int() else fail Problem.bad_number(Position { row, column: at + 1 }))
+  }
+
+  cells
+}

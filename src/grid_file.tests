@@ -1,0 +1,24 @@
+test "cells are separated by spaces, tabs or commas" {
+  text = each("1 -2 3\n4 5 6", "  1\t-2  3 \r\n4 5 6\r\n\r\n", "\u{feff}1,-2, 3\r\n4,5,6\n")
+  expect parse(text) == Grid { shape: Shape { rows: 2, columns: 3 }, values: [1, -2, 3, 4, 5, 6] }
+}
+
+test "a file with no numbers is refused" { expect parse(each("", " \n\n")) fails :empty }
+
+test "a missing or fractional number is refused, and never guessed" {
+  row = each("4,,6", "4 5.5 6", "4 x 6", "4 9223372036854775808 6", "1,204 1,205")
+  expect parse("1 2 3\n{row}") fails :bad_number(Position { row: 2, column: 2 })
+}
+
+test "every row is as long as the first" {
+  expect parse("1 2\n3 4\n5") fails :uneven(3, 1, 2)
+  expect parse("1 2\n\n3 4") fails :uneven(2, 0, 2)
+  expect parse("\n1 2") fails :uneven(2, 2, 0)
+}
+
+test "damaged input is read or refused" (position: u16, new_byte: u8?) {
+  var input = copy "\u{feff}1 -2 3\r\n4,5, 6\n\n".bytes
+  index = Int(position) % input.size
+  if new_byte is some(byte) { input[index] = byte } else { input.truncate(index) }
+  _ = parse(input) catch _ {}
+}
