@@ -1,7 +1,9 @@
 // Checks what the user gave against the grid of heights, and words what's wrong with it.
 import ./dam
+import ./flood { Flood }
 import ./grid { Cell, Position, Shape }
 import ./grid_file { Grid }
+import ./land { Raising }
 import ./sites { Site }
 
 pub data Refusal { message: Text }
@@ -16,6 +18,42 @@ pub fn site(take heights: Grid, dams: [dam.Line], start: Position) -> Site {
   start_cell = locate(shape, "--start", start)
   if is_dam[start_cell] { fail Refusal { message: "--start {start} is on the dam" } }
   Site { shape, heights: take heights.values, is_dam, start: start_cell }
+}
+
+pub fn raising(flood: Flood, present: Int?, proposed: Int, access: [Position]) -> Raising {
+  check_start_is_wet(flood.site, "--level", proposed)
+  if present is some(level) {
+    check_start_is_wet(flood.site, "--present", level)
+    if level > proposed {
+      fail Refusal { message: "--present {level} is above --level {proposed}" }
+    }
+  }
+
+  // Water that's level with the start covers nothing, so that stands for a dry valley.
+  present_level = present else flood.site.heights[flood.site.start]
+  Raising { present: present_level, proposed, entrances: entrances(flood, present_level, access) }
+}
+
+// Such a level would flood nothing, though a real lake might stand in lower ground near the start.
+fn check_start_is_wet(at: Site, option: Str, level: Int) {
+  height = at.heights[at.start]
+  if level <= height {
+    fail Refusal {
+      message: "{option} {level} doesn't cover the starting cell, whose height is {height}",
+    }
+  }
+}
+
+fn entrances(flood: Flood, present: Int, access: [Position]) -> List<Cell> {
+  if access.is_empty() { return flood.site.shape.rim() }
+  access.map(position => {
+    cell = locate(flood.site.shape, "--access", position)
+    if flood.covers(cell, present) {
+      fail Refusal { message: "--access {position} is already under water" }
+    }
+
+    cell
+  })
 }
 
 fn locate(shape: Shape, option: Str, position: Position) -> Cell {

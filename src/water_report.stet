@@ -1,0 +1,95 @@
+// The part of the report that's about the water: its levels, its storage and the hollows.
+import ./cell_area { CellArea, scaled }
+import ./columns { Columns }
+import ./flood { Flood }
+import ./hollows
+import ./land { Raising }
+import ./storage { Curve, Storage }
+
+pub type Step = Int where it >= 1
+
+const escape_flag = "ESCAPES"
+
+pub fn write_summary<E>(flood: Flood, raising: Raising, area: CellArea, add: fn([u8]) fails E) {
+  has_water = flood.covers(flood.site.start, raising.present)
+  add("Present level: {if has_water { "{raising.present}" } else { "none" }}\n")
+  add("Proposed level: {raising.proposed}\n")
+  add("Area of one cell: {scaled(1, area)}\n")
+  if flood.outlet() is some(outlet) {
+    position = flood.site.shape.position(outlet.cell)
+    add("Above level {outlet.level}, water escapes the surveyed grid at {position}.\n")
+  } else {
+    add("The dam encloses the water, so it escapes at no level.\n")
+  }
+}
+
+pub fn write_storage<E>(
+  flood: Flood,
+  raising: Raising,
+  step: Step,
+  area: CellArea,
+  add: fn([u8]) fails E,
+) {
+  curve = Curve(flood)
+  empty_level = flood.site.heights[flood.site.start]
+  highest_held = min(curve.outlet?.level else raising.proposed, raising.proposed)
+  headings: List<Text> = ["level", "area", "volume"]
+  var table = Columns(headings)
+  for level in [empty_level, highest_held, raising.proposed] {
+    table.widen_for(["{level}"] + area_and_volume(curve.at(level), area))
+  }
+
+  add("\nStorage by level\n{table.line(headings)}")
+  var level = empty_level
+  while level < raising.proposed {
+    level = next_level(level, raising, step)
+    stored = curve.at(level)
+    var notes = List<Str>()
+    if stored is :escapes { notes.push(escape_flag) }
+    if level == raising.present { notes.push("present") }
+    if level == raising.proposed { notes.push("proposed") }
+    add(table.line(["{level}"] + area_and_volume(stored, area), notes.join(", ")))
+  }
+}
+
+// The table has the multiples of the step, and always the present and the proposed level.
+fn next_level(level: Int, raising: Raising, step: Step) -> Int {
+  require level < raising.proposed
+  claim level < result <= min(level + step, raising.proposed)
+  claim not (level < raising.present < result)
+
+  next_multiple = i128(level) - level.floor_mod(step) + step
+  next_named = if level < raising.present { raising.present } else { raising.proposed }
+  Int(min(next_multiple, next_named))
+}
+
+pub fn write_hollows<E>(flood: Flood, level: Int, area: CellArea, add: fn([u8]) fails E) {
+  add("\nHollows, in the order they join\n")
+  joined = hollows.joined_by(flood, level)
+  if joined.is_empty() { return add("none\n") }
+  headings: List<Text> = ["above level", "pass", "bottom", "area", "volume"]
+  var table = Columns(headings)
+  for hollow in joined { table.widen_for(hollow_row(flood, hollow, area)) }
+  add(table.line(headings))
+  for hollow in joined {
+    add(
+      table.line(
+        hollow_row(flood, hollow, area),
+        if hollow.storage is :escapes { escape_flag } else { "" },
+      )
+    )
+  }
+}
+
+fn hollow_row(flood: Flood, hollow: hollows.Hollow, area: CellArea) -> List<Text> {
+  shape = flood.site.shape
+  ["{hollow.join_level}", "{shape.position(hollow.pass)}", "{shape.position(hollow.bottom)}"]
+    + area_and_volume(hollow.storage, area)
+}
+
+fn area_and_volume(stored: Storage, area: CellArea) -> List<Text> {
+  match stored {
+    :held(cells, volume) => [scaled(cells, area), scaled(volume, area)]
+    :escapes => ["-", "-"]
+  }
+}
