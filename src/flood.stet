@@ -117,6 +117,12 @@ pub fn Flood.outlet(self) -> Outlet? {
   found
 }
 
+pub fn Flood.escapes(self, level: Int) -> Bool {
+  claim result == @site.escapes(level)
+
+  @outlet() is some(outlet) and outlet.level < level
+}
+
 // Water really gets to the cell just above its join level.
 spec fn is_reached(site: Site, join_levels: [Int?], cell: Cell) -> Bool {
   if join_levels[cell] is some(level) { site.floods(cell, level + 1) } else { true }

@@ -20,6 +20,18 @@ pub fn site(take heights: Grid, dams: [dam.Line], start: Position) -> Site {
   Site { shape, heights: take heights.values, is_dam, start: start_cell }
 }
 
+pub fn plots(take grid: Grid, shape: Shape) -> List<Int> {
+  if grid.shape != shape {
+    fail Refusal {
+      message: "the plots are {describe(grid.shape)}, but the heights are {describe(shape)}",
+    }
+  }
+
+  take grid.values
+}
+
+fn describe(shape: Shape) -> Text { "{shape.rows.with_noun("row", "rows")} of {shape.columns}" }
+
 pub fn raising(flood: Flood, present: Int?, proposed: Int, access: [Position]) -> Raising {
   check_start_is_wet(flood.site, "--level", proposed)
   if present is some(level) {

@@ -6,8 +6,8 @@ import ./regions
 // Numbers of cells.
 pub data Account {
   total: Int = 0,
-  already_flooded: Int = 0,
-  newly_flooded: Int = 0,
+  flooded: Int = 0,
+  newly_flooded: Int = 0,  // This is part of the flooded land.
   dry: Int = 0,
   newly_cut_off: Int = 0,  // This and the next are parts of the dry land.
   already_cut_off: Int = 0,
@@ -19,8 +19,8 @@ spec fn cells_with(plots: [Int], fates: [Fate], plot: Int, fate: Fate) -> Int {
 
 spec fn is_account_of(plots: [Int], fates: [Fate], plot: Int, account: Account) -> Bool {
   account.total == plots.count_of(plot)
-    and account.already_flooded + account.newly_flooded + account.dry == account.total
-    and account.already_flooded == cells_with(plots, fates, plot, :already_flooded)
+    and account.flooded + account.dry == account.total
+    and account.flooded == account.newly_flooded + cells_with(plots, fates, plot, :already_flooded)
     and account.newly_flooded == cells_with(plots, fates, plot, :newly_flooded)
     and account.newly_cut_off == cells_with(plots, fates, plot, :newly_cut_off)
     and account.already_cut_off == cells_with(plots, fates, plot, :already_cut_off)
@@ -54,13 +54,12 @@ pub fn grand_total(fates: [Fate]) -> Account {
 
 fn Account.add(edit self, fate: Fate) {
   @total += 1
-  if not fate.is_flooded { @dry += 1 }
+  if fate.is_flooded { @flooded += 1 } else { @dry += 1 }
   match fate {
-    :already_flooded => @already_flooded += 1
     :newly_flooded => @newly_flooded += 1
     :newly_cut_off => @newly_cut_off += 1
     :already_cut_off => @already_cut_off += 1
-    :keeps_access => {}
+    :already_flooded | :keeps_access => {}
   }
 }
 

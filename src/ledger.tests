@@ -7,8 +7,8 @@ test "a plot's cells are added up wherever they lie" {
     :already_cut_off,
   ]
   expect accounts([7, 2, 7, 7, 2], fates) == Map.of_pairs([
-    (7, Account { total: 3, newly_flooded: 1, dry: 2, newly_cut_off: 1 }),
-    (2, Account { total: 2, already_flooded: 1, dry: 1, already_cut_off: 1 }),
+    (7, Account { total: 3, flooded: 1, newly_flooded: 1, dry: 2, newly_cut_off: 1 }),
+    (2, Account { total: 2, flooded: 1, dry: 1, already_cut_off: 1 }),
   ])
 }
 
@@ -17,7 +17,7 @@ test "the plots add up to the grand total" (cells: List<(u8, Fate)>) {
   plots = accounts(cells.map(cell => Int(cell.0 % 3)), fates).values()
   expect grand_total(fates) == Account {
     total: plots.sum(plot => plot.total),
-    already_flooded: plots.sum(plot => plot.already_flooded),
+    flooded: plots.sum(plot => plot.flooded),
     newly_flooded: plots.sum(plot => plot.newly_flooded),
     dry: plots.sum(plot => plot.dry),
     newly_cut_off: plots.sum(plot => plot.newly_cut_off),

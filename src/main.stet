@@ -8,6 +8,8 @@ import ./flood { Flood }
 import ./grid { Position }
 import ./grid_file { Grid }
 import ./inputs { Refusal }
+import ./land
+import ./land_report
 import ./maps
 import ./water_report
 
@@ -21,17 +23,18 @@ data Options {
 type Dams = List<dam.Line> where it.size > 0, "give at least one dam line"
 
 type Command =
-  | report(heights: cli.File, Report)  // print the storage by level
-  | joins(heights: cli.File)           // print the level above which each cell is flooded
+  | report(heights: cli.File, plots: cli.File, Report)  // print storage and plot areas
+  | joins(heights: cli.File)  // print the level above which each cell floods
 
 data Report {
   level: Int,                   // the proposed water level
   present: Int?,                // the water level today, if there's a reservoir already
+  access: List<Position>,       // where a road comes in. Without it, the whole rim gives access
   cell_area: CellArea = 1,      // the area of one cell, such as 6.25
   step: water_report.Step = 1,  // list the storage at levels that are multiples of N
 }
 
-Report is cli.Cli { cell_area as "--cell-area AREA" }
+Report is cli.Cli { access as "--access CELL", cell_area as "--cell-area AREA" }
 
 Options is cli.Cli {
   dams as "--dam LINE", start as "--start CELL", command as "COMMAND"
@@ -52,7 +55,10 @@ fn read_flood(heights: cli.File, options: Options) -> Flood {
 
 fn run(options: Options, add: fn([u8]) fails io.Error) -> u8 {
   match options.command {
-    :report(heights, report) => run_report(read_flood(heights, options), report, add)
+    :report(heights, plots, report) => {
+      flood = read_flood(heights, options)
+      run_report(flood, inputs.plots(read_grid(plots), flood.site.shape), report, add)
+    }
     :joins(heights) => {
       maps.write_join_levels(read_flood(heights, options), add)
       0
@@ -60,12 +66,23 @@ fn run(options: Options, add: fn([u8]) fails io.Error) -> u8 {
   }
 }
 
-fn run_report(flood: Flood, report: Report, add: fn([u8]) fails io.Error) -> u8 {
-  raising = inputs.raising(flood, report.present, report.level, [])
-  water_report.write_summary(flood, raising, report.cell_area, add)
-  water_report.write_storage(flood, raising, report.step, report.cell_area, add)
-  water_report.write_hollows(flood, raising.proposed, report.cell_area, add)
-  if flood.outlet() is some(outlet) and outlet.level < raising.proposed { exit_escapes } else { 0 }
+fn run_report(flood: Flood, plots: [Int], report: Report, add: fn([u8]) fails io.Error) -> u8 {
+  raising = inputs.raising(flood, report.present, report.level, report.access)
+  area = report.cell_area
+  water_report.write_summary(flood, raising, area, add)
+  water_report.write_storage(flood, raising, report.step, area, add)
+  water_report.write_hollows(flood, raising.proposed, area, add)
+
+  // Water that leaves the grid may come back in elsewhere, so any plot's area could be too small.
+  if flood.escapes(raising.proposed) {
+    add("\nNo plot areas are given, since water escapes at level {raising.proposed}.\n")
+    return exit_escapes
+  }
+
+  fates = land.fates(flood, raising)
+  land_report.write_plots(plots, fates, area, add)
+  land_report.write_cut_off(flood.site.shape, plots, fates, area, add)
+  0
 }
 
 fn report_error(exit_code: u8, message: Str) -> u8 {

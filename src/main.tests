@@ -1,5 +1,8 @@
 // These tests run the real main on a simulated machine.
 import server/scenarios { CommandResult, run_command, start_command, write_file }
+import ./model
+import ./samples { random_site }
+import ./sites { Site }
 
 // A river runs east along row 4, past a hill at 3,3. There's a hollow at 6,2, behind a pass at 5,2.
 const heights = """
@@ -12,10 +15,20 @@ const heights = """
   19 19 19 19 19 19
   """
 
+const plots = """
+  30 30 30 4 4 4
+  30 30 30 4 4 4
+  30 30 30 4 4 4
+  30 30 30 4 4 4
+  12 12 12 12 5 5
+  12 12 12 12 5 5
+  12 12 12 12 5 5
+  """
+
 const valley = "--dam 3,5:5,5 --start 4,4"
 
 fn with_tool(scene: fn()) {
-  scenarios.run(main, autostart: false, files: [("heights", heights)], scene)
+  scenarios.run(main, autostart: false, files: [("heights", heights), ("plots", plots)], scene)
 }
 
 fn refused(message: Str) -> CommandResult {
@@ -70,7 +83,7 @@ fn section(run: CommandResult, title: Str) -> Text {
 
 test "storage jumps when a hollow joins" with scenarios {
   with_tool(() => {
-    run = run_command("report heights {valley} --present 12 --level 15 --cell-area 2.5")
+    run = run_command("report heights plots {valley} --present 12 --level 15 --cell-area 2.5")
     expect run.exit_code == 0
     expect section(run, "Storage by level") == """
       level  area  volume
@@ -89,9 +102,10 @@ test "storage jumps when a hollow joins" with scenarios {
 
 test "levels that escape are flagged, and have no volume" with scenarios {
   with_tool(() => {
-    run = run_command("report heights {valley} --present 17 --level 21 --step 2")
+    run = run_command("report heights plots {valley} --present 17 --level 21 --step 2")
     expect run.exit_code == 1
     expect run.stdout.contains("Above level 18, water escapes the surveyed grid at 6,1.")
+    expect run.stdout.ends_with("\nNo plot areas are given, since water escapes at level 21.\n")
     expect section(run, "Storage by level") == """
       level  area  volume
          12     7       9
@@ -109,7 +123,9 @@ test "levels may span all 64 bits" with scenarios {
   with_tool(() => {
     write_file("heights", heights.replace("10 10", "10 {Int.min_value()}"))
     top = Int.max_value()
-    run = run_command("report heights --dam 3,4:4,5:5,4:4,3 --start 4,4 --level {top} --step {top}")
+    run = run_command(
+      "report heights plots --dam 3,4:4,5:5,4:4,3 --start 4,4 --level {top} --step {top}"
+    )
     expect run.stdout.contains("The dam encloses the water")
     expect section(run, "Storage by level") == """
                      level  area                volume
@@ -122,7 +138,7 @@ test "levels may span all 64 bits" with scenarios {
 
 test "levels that make no raising are refused" with scenarios {
   with_tool(() => {
-    report = "report heights {valley}"
+    report = "report heights plots {valley}"
     too_low = "doesn't cover the starting cell, whose height is 10"
     expect run_command("{report} --level 10") == refused("--level 10 {too_low}")
     expect run_command("{report} --level 12 --present -3") == refused("--present -3 {too_low}")
@@ -130,6 +146,98 @@ test "levels that make no raising are refused" with scenarios {
       == refused("--present 13 is above --level 12")
     for option in ["--step 0", "--cell-area 0", "--cell-area -1", "--cell-area 1.0000000001"] {
       expect run_command("{report} --level 12 {option}").exit_code == 2
+    }
+  })
+}
+
+test "each plot has an account, and the hill is cut off" with scenarios {
+  with_tool(() => {
+    run = run_command("report heights plots {valley} --present 12 --level 15 --cell-area 100")
+    expect section(run, "Area of each plot") == """
+      plot  total  flooded   dry  newly flooded  newly cut off  already cut off
+         4   1200      300   900              0              0                0
+         5    600        0   600              0              0                0
+        12   1200      300   900            300              0                0
+        30   1200      500   700            100            100                0
+       all   4200     1100  3100            400            100                0
+      """
+    expect section(run, "Dry land newly cut off from access") == """
+      piece at  area  made up of
+           3,3   100  100 of plot 30
+      """
+  })
+}
+
+test "drowning the only road cuts off all the land" with scenarios {
+  with_tool(() => {
+    run = run_command("report heights plots {valley} --level 15 --access 5,2")
+    expect run.stdout.starts_with("Present level: none\nProposed level: 15\nArea of one cell: 1\n")
+    expect section(run, "Dry land newly cut off from access") == """
+      piece at  area  made up of
+           1,1    30  9 of plot 4, 6 of plot 5, 9 of plot 12, 6 of plot 30
+           3,3     1  1 of plot 30
+      """
+  })
+}
+
+test "plots and roads have to fit the site" with scenarios {
+  with_tool(() => {
+    report = "report heights plots {valley} --present 12 --level 15"
+    expect run_command("{report} --access 2,2") == refused("--access 2,2 is already under water")
+    expect run_command("{report} --access 1,7")
+      == refused("--access 1,7 is outside the grid, which runs from 1,1 to 7,6")
+    write_file("plots", "1 1 1 1 1 1 1\n".repeat(6))
+    expect run_command(report)
+      == refused("the plots are 6 rows of 7, but the heights are 7 rows of 6")
+  })
+}
+
+fn write_grid(name: Str, values: [Int], columns: Size) {
+  write_file(
+    name,
+    values.chunks(columns).map(row => row.map(value => "{value}").join(",")).join("\n"),
+  )
+}
+
+fn site_options(site: Site) -> Text {
+  var options = "--start {site.shape.position(site.start)}"
+  for cell, is_dam in site.is_dam {
+    if is_dam { options += " --dam {site.shape.position(cell)}" }
+  }
+
+  options
+}
+
+// A table's rows without its headings, cut to this many columns, with one space between them.
+fn table_rows(run: CommandResult, title: Str, columns: Size) -> List<Text> {
+  section(run, title).lines()[1..].map(line => line.words().list()[..columns].join(" "))
+}
+
+test "the printed figures are the model's" (seed: u32, depth: u8, rise: u8) with scenarios {
+  site = random_site(seed)
+  owners = List.filled_by(site.heights.size, cell => cell % 3)
+  empty_level = site.heights[site.start]
+  present = empty_level + 1 + depth % 3
+  proposed = present + rise % 4
+  with_tool(() => {
+    write_grid("heights", site.heights, site.shape.columns)
+    write_grid("plots", owners, site.shape.columns)
+    run = run_command(
+      "report heights plots {site_options(site)} --present {present} --level {proposed}"
+    )
+    if not site.is_dam.has(true) {
+      expect run.exit_code == 2
+      return
+    }
+
+    expect table_rows(run, "Storage by level", 3)
+      == List.filled_by(proposed - empty_level, at => model.storage_row(site, empty_level + 1 + at))
+    if model.stored(site, proposed) is none {
+      expect run.exit_code == 1 and not run.stdout.contains("Area of each plot")
+    } else {
+      expect run.exit_code == 0
+      expect table_rows(run, "Area of each plot", 7)
+        == model.plot_rows(site, owners, present, proposed)
     }
   })
 }

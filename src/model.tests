@@ -53,3 +53,36 @@ pub fn walkable_from_rim(site: Site, level: Int) -> List<Bool> {
   is_dry = wet_cells(site, level).map(is_wet => not is_wet)
   grow(site.shape.columns, is_dry, cell => is_outermost(site, cell))
 }
+
+pub fn storage_row(site: Site, level: Int) -> Text {
+  if stored(site, level) is some((cells, volume)) {
+    "{level} {cells} {volume}"
+  } else {
+    "{level} - -"
+  }
+}
+
+// A row for each plot, and then one for all of them.
+pub fn plot_rows(site: Site, owners: [Int], present: Int, proposed: Int) -> List<Text> {
+  was_wet = wet_cells(site, present)
+  is_wet = wet_cells(site, proposed)
+  had_access = walkable_from_rim(site, present)
+  has_access = walkable_from_rim(site, proposed)
+  var names = Set.of(owners).keys().sorted().map(plot => "{plot}")
+  names.push("all")
+  names.map(name => {
+    cells = List
+      .filled_by(owners.size, cell => cell)
+      .filter(cell => name == "all" or name == "{owners[cell]}")
+    counts = [
+      cells.size,
+      cells.count(cell => is_wet[cell]),
+      cells.count(cell => not is_wet[cell]),
+      cells.count(cell => is_wet[cell] and not was_wet[cell]),
+      cells.count(cell => not is_wet[cell] and had_access[cell] and not has_access[cell]),
+      cells.count(cell => not is_wet[cell] and not had_access[cell]),
+    ]
+
+    "{name} {counts.map(count => "{count}").join(" ")}"
+  })
+}

@@ -1,0 +1,57 @@
+// The part of the report that's about the land: each plot's account, and what's cut off.
+import ./cell_area { CellArea, scaled }
+import ./columns { Columns }
+import ./grid { Shape }
+import ./land { Fate }
+import ./ledger { Account, Piece }
+
+pub fn write_plots<E>(plots: [Int], fates: [Fate], area: CellArea, add: fn([u8]) fails E) {
+  accounts = ledger.accounts(plots, fates).entry_list().sorted_by(entry => entry.key)
+  var rows = accounts.map(entry => account_row("{entry.key}", entry.value, area))
+  rows.push(account_row("all", ledger.grand_total(fates), area))
+  headings: List<Text> = [
+    "plot", "total", "flooded", "dry", "newly flooded", "newly cut off", "already cut off",
+  ]
+  var table = Columns(headings)
+  for row in rows { table.widen_for(row) }
+  add("\nArea of each plot\n{table.line(headings)}")
+  for row in rows { add(table.line(row)) }
+}
+
+fn account_row(name: Str, account: Account, area: CellArea) -> List<Text> {
+  counts = [
+    account.total,
+    account.flooded,
+    account.dry,
+    account.newly_flooded,
+    account.newly_cut_off,
+    account.already_cut_off,
+  ]
+  ["{name}"] + counts.map(cells => scaled(cells, area))
+}
+
+pub fn write_cut_off<E>(
+  shape: Shape,
+  plots: [Int],
+  fates: [Fate],
+  area: CellArea,
+  add: fn([u8]) fails E,
+) {
+  add("\nDry land newly cut off from access\n")
+  pieces = ledger.cut_off_pieces(shape, plots, fates)
+  if pieces.is_empty() { return add("none\n") }
+  rows: List<List<Text>> = pieces.map(piece => [
+    "{shape.position(piece.first_cell)}",
+    scaled(piece.cells_by_plot.values().sum(), area),
+  ])
+  headings: List<Text> = ["piece at", "area"]
+  var table = Columns(headings)
+  for row in rows { table.widen_for(row) }
+  add(table.line(headings, "made up of"))
+  for at, piece in pieces { add(table.line(rows[at], shares(piece, area))) }
+}
+
+fn shares(piece: Piece, area: CellArea) -> Text {
+  plots = piece.cells_by_plot.entry_list().sorted_by(entry => entry.key)
+  plots.map(entry => "{scaled(entry.value, area)} of plot {entry.key}").join(", ")
+}
