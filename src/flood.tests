@@ -31,7 +31,7 @@ test "a spill is recorded where water runs down from a pass" {
 
 test "the flooded cells are the model's" (seed: u32) {
   flood = Flood(random_site(seed))
-  for level in -3..15 {
+  for level in -3..19 {
     for cell, is_wet in model.wet_cells(flood.site, level) {
       expect flood.covers(cell, level) == is_wet
     }

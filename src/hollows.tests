@@ -30,8 +30,8 @@ test "a hollow with two passes is listed once" {
 
 test "storage grows by a layer of water, and by the hollows that join" (seed: u32) {
   site = random_site(seed)
-  hollows = joined_by(Flood(site), 15)
-  for level in -3..14 {
+  hollows = joined_by(Flood(site), 19)
+  for level in -3..18 {
     (cells, volume) = model.stored(site, level + 1) else break
     (_, volume_before) = model.stored(site, level) else panic("a lower level is held too")
     filled = hollows.sum(

@@ -45,3 +45,16 @@ test "newly cut off land is the model's" (seed: u32) {
     }
   }
 }
+
+test "generated sites often have land to cut off" {
+  var with_islands = 0
+  for seed in 0..200 {
+    site = random_site(u32(seed))
+    raising = Raising { present: -2, proposed: 4, entrances: site.shape.rim() }
+    if fates(Flood(site), raising).has(:newly_cut_off) and not Flood(site).escapes(4) {
+      with_islands += 1
+    }
+  }
+
+  expect with_islands >= 20
+}

@@ -24,6 +24,7 @@ type Dams = List<dam.Line> where it.size > 0, "give at least one dam line"
 
 type Command =
   | report(heights: cli.File, plots: cli.File, Report)  // print storage and plot areas
+  | map(heights: cli.File, Drawing)  // draw what is flooded and cut off
   | joins(heights: cli.File)  // print the level above which each cell floods
 
 data Report {
@@ -34,6 +35,13 @@ data Report {
   step: water_report.Step = 1,  // list the storage at levels that are multiples of N
 }
 
+data Drawing {
+  level: Int,              // the proposed water level
+  present: Int?,           // the water level today, if there's a reservoir already
+  access: List<Position>,  // where a road comes in. Without it, the whole rim gives access
+}
+
+Drawing is cli.Cli { access as "--access CELL" }
 Report is cli.Cli { access as "--access CELL", cell_area as "--cell-area AREA" }
 
 Options is cli.Cli {
@@ -59,6 +67,7 @@ fn run(options: Options, add: fn([u8]) fails io.Error) -> u8 {
       flood = read_flood(heights, options)
       run_report(flood, inputs.plots(read_grid(plots), flood.site.shape), report, add)
     }
+    :map(heights, drawing) => run_map(read_flood(heights, options), drawing, add)
     :joins(heights) => {
       maps.write_join_levels(read_flood(heights, options), add)
       0
@@ -83,6 +92,15 @@ fn run_report(flood: Flood, plots: [Int], report: Report, add: fn([u8]) fails io
   land_report.write_plots(plots, fates, area, add)
   land_report.write_cut_off(flood.site.shape, plots, fates, area, add)
   0
+}
+
+// This draws a level that escapes too, since the map is how a user finds a leak round the dam.
+fn run_map(flood: Flood, drawing: Drawing, add: fn([u8]) fails io.Error) -> u8 {
+  raising = inputs.raising(flood, drawing.present, drawing.level, drawing.access)
+  maps.write_fates(flood, land.fates(flood, raising), add)
+  if not flood.escapes(raising.proposed) { return 0 }
+  add("\nWater escapes at level {raising.proposed}, so more land may flood than is shown.\n")
+  exit_escapes
 }
 
 fn report_error(exit_code: u8, message: Str) -> u8 {

@@ -192,6 +192,37 @@ test "plots and roads have to fit the site" with scenarios {
   })
 }
 
+test "the map shows each cell's fate" with scenarios {
+  stdout = """
+    . . . . . .
+    . ~ + ~ . .
+    . ~ X ~ # .
+    . ~ ~ ~ # .
+    . + . . # .
+    . + + . . .
+    . . . . . .
+
+    ~ already flooded   + newly flooded   ! water escapes   # dam
+    o already cut off   X newly cut off   . other dry land
+
+    """
+  with_tool(() => {
+    expect run_command("map heights {valley} --present 12 --level 15") == CommandResult { stdout }
+    expect run_command("map heights {valley} --present 15 --level 16").stdout.lines()[2]
+      == ". ~ o ~ # ."
+  })
+}
+
+test "the map shows where water escapes" with scenarios {
+  with_tool(() => {
+    run = run_command("map heights {valley} --present 15 --level 19")
+    expect run.exit_code == 1
+    lines = run.stdout.lines()
+    expect lines[2] == ". ~ + ~ # ." and lines[5] == "! ~ ~ . . ."
+    expect lines.last() == "Water escapes at level 19, so more land may flood than is shown."
+  })
+}
+
 fn write_grid(name: Str, values: [Int], columns: Size) {
   write_file(
     name,

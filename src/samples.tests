@@ -17,13 +17,13 @@ pub fn drawn_site(rows: [Str]) -> Site {
 // A small site with few heights, so that ties are common. Most have a high rim, to hold some water.
 pub fn random_site(seed: u32) -> Site {
   var rng = random.new(seed)
-  shape = Shape { rows: 1 + rng.below(9), columns: 1 + rng.below(9) }
+  shape = Shape { rows: 1 + rng.below(14), columns: 1 + rng.below(14) }
   count = shape.cell_count()
-  rim_lift = rng.below(9)
+  rim_lift = max(rng.below(12), rng.below(12))
   start = rng.below(count)
   heights = List.filled_by(
     count,
-    cell => rng.below(8) - 2 + if shape.is_on_rim(cell) { rim_lift } else { 0 },
+    cell => min(rng.below(8), rng.below(8)) - 2 + if shape.is_on_rim(cell) { rim_lift } else { 0 },
   )
   is_dam = List.filled_by(count, cell => cell != start and rng.below(8) == 0)
   Site { shape, heights, is_dam, start }
