@@ -28,3 +28,9 @@ expect_text err 'no such file or folder'
 
 expect_exit 0 "$PROGRAM" --help
 expect_text out usage
+
+# Output that can't be written must not pass for a finished run.
+if [ -w /dev/full ]; then
+  expect_exit 3 sh -c '"$PROGRAM" joins in --dam 1,4 --start 1,1 > /dev/full'
+  expect_text err 'the output is incomplete'
+fi
