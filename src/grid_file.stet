@@ -23,8 +23,11 @@ const byte_order_mark = "\u{feff}"
 pub fn parse(contents: [u8]) -> Grid {
   text = (contents.strip_prefix(byte_order_mark) else contents).trim_end()
   if text.is_empty() { fail Problem.empty }
+
+  // Some spreadsheets end their lines with a carriage return alone.
+  line_end: u8 = if text.has('\n') { '\n' } else { '\r' }
   var values = List<Int>(), rows = 0, columns = 0
-  for line in text.split('\n') {
+  for line in text.split(line_end) {
     rows += 1
     cells = parse_row(line.trim(), rows)
     if rows == 1 { columns = cells.size }

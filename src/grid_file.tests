@@ -3,6 +3,10 @@ test "cells are separated by spaces, tabs or commas" {
   expect parse(text) == Grid { shape: Shape { rows: 2, columns: 3 }, values: [1, -2, 3, 4, 5, 6] }
 }
 
+test "lines may end with a carriage return alone" {
+  expect parse("1 2\r3 4\r") == parse("1 2\n3 4\n")
+}
+
 test "a file with no numbers is refused" { expect parse(each("", " \n\n")) fails :empty }
 
 test "a missing or fractional number is refused, and never guessed" {
