@@ -41,11 +41,17 @@ pub fn Shape.position(self, cell: Cell) -> Position {
 
 // The rim is the outermost cells, beyond which nothing was surveyed.
 pub fn Shape.is_on_rim(self, cell: Cell) -> Bool {
+  claim if cell < @cell_count() { result == @neighbors(cell).has(none) }
+
   Position { row, column } = @position(cell)
   row == 1 or row == @rows or column == 1 or column == @columns
 }
 
 pub fn Shape.rim(self) -> List<Cell> {
+  claim every cell: Cell {
+    result.has(cell) == (cell < @cell_count() and @is_on_rim(cell))
+  }
+
   var rim = List<Cell>()
   for cell in 0..@cell_count() {
     if @is_on_rim(cell) { rim.push(cell) }
