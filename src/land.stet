@@ -50,11 +50,6 @@ pub fn fates(flood: Flood, raising: Raising) -> List<Fate> {
 
   was_cut_off = cut_off_cells(flood, raising.entrances, raising.present)
   is_cut_off = cut_off_cells(flood, raising.entrances, raising.proposed)
-  prove every cell in 0..is_cut_off.size {
-    if flood.site.floods(cell, raising.present) { flood.site.floods(cell, raising.proposed) }
-  } by {
-    raising_dries_nothing(flood.site, cell, raising.present, raising.proposed)
-  }
 
   List.filled_by(is_cut_off.size, cell => {
     if flood.covers(cell, raising.present) { return :already_flooded }
@@ -73,7 +68,6 @@ fn cut_off_cells(flood: Flood, entrances: [Cell], level: Int) -> List<Bool> {
   }
 
   var is_dry = List.filled_by(flood.join_levels.size, cell => not flood.covers(cell, level))
-  prove is_dry == dry_ground(flood.site, level)
   _ = regions.remove_region(flood.site.shape, edit is_dry, entrances)
   is_dry
 }

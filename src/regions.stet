@@ -16,9 +16,8 @@ pub fn remove_region(shape: Shape, edit is_open: List<Bool>, seeds: [Cell]) -> L
   }
 
   var region = List<Cell>()
-  for at, seed in seeds {
+  for seed in seeds {
     invariant is_removed(shape, old is_open, is_open, seeds, region)
-    invariant every i in 0..at { seeds[i] < is_open.size and not is_open[seeds[i]] }
 
     if not is_open[seed] { continue }
     proof routes.start_route(shape, old is_open, seed)
@@ -29,15 +28,12 @@ pub fn remove_region(shape: Shape, edit is_open: List<Bool>, seeds: [Cell]) -> L
   var visited: Size = 0
   while visited < region.size {
     invariant is_removed(shape, old is_open, is_open, seeds, region) and visited <= region.size
-    invariant every seed in seeds { seed < is_open.size and not is_open[seed] }
     invariant every i in 0..visited { is_shut_in(shape, is_open, region[i]) }
 
     cell = region[visited]
     sides = shape.neighbors(cell)
     for at, side in sides {
       invariant is_removed(shape, old is_open, is_open, seeds, region)
-      invariant visited < region.size and region[visited] == cell
-      invariant every seed in seeds { seed < is_open.size and not is_open[seed] }
       invariant every i in 0..visited { is_shut_in(shape, is_open, region[i]) }
       invariant every i in 0..at {
         if sides[i] is some(done) { not is_open[done] }
@@ -97,14 +93,5 @@ proof fn nothing_joined_is_left(shape: Shape, was_open: [Bool], is_open: [Bool],
 
   claim every cell in 0..is_open.size {
     if is_joined(shape, was_open, seeds, cell) { not is_open[cell] }
-  }
-
-  removed = range_list(0, is_open.size).map(cell => was_open[cell] and not is_open[cell])
-  prove every cell in 0..is_open.size {
-    if is_joined(shape, was_open, seeds, cell) { removed[cell] }
-  } by {
-    if seeds.first_where(seed => routes.has_route(shape, was_open, seed, cell)) is some(seed) {
-      routes.route_stays_inside(shape, was_open, removed, seed, cell)
-    }
   }
 }

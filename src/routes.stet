@@ -59,10 +59,6 @@ pub proof fn opening_keeps_route(shape: Shape, fewer: [Bool], more: [Bool], from
 
   require has_route(shape, fewer, from, to)
   claim has_route(shape, more, from, to)
-
-  prove every route: Route {
-    if is_route(shape, fewer, from, to, route) { is_route(shape, more, from, to, route) }
-  }
 }
 
 pub proof fn route_stays_inside(
@@ -74,10 +70,4 @@ pub proof fn route_stays_inside(
 ) {
   require is_closed(shape, is_open, region) and has_route(shape, is_open, from, to) and region[from]
   claim region[to]
-
-  prove every route: Route {
-    if is_route(shape, is_open, from, to, route) { region[to] }
-  } by {
-    prove every i in 0..route.cells.size { region[route.cells[i]] }
-  }
 }

@@ -31,6 +31,7 @@ pub proof fn raising_dries_nothing(site: Site, cell: Cell, level: Int, higher: I
   require level <= higher and site.floods(cell, level)
   claim site.floods(cell, higher)
 
+  // Ground that was low enough still is, so the same route serves.
   routes.opening_keeps_route(
     site.shape,
     site.low_ground(level),

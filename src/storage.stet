@@ -38,11 +38,7 @@ pub fn Curve.new(flood: Flood) -> Curve {
   claim result.site == flood.site
 
   var bed = unsorted_bed(flood)
-  spec unsorted = bed
   bed.sort_by_int(ground => ground.join_level)
-  prove every level: Int { is_bed_at(flood.site, bed, level) } by {
-    prove is_bed_at(flood.site, unsorted, level)
-  }
 
   height_sums = sum_heights(bed)
   Curve { site: proof_only(flood.site), outlet: flood.outlet(), bed, height_sums }
@@ -57,7 +53,6 @@ pub fn Curve.at(self, level: Int) -> Storage {
   if @outlet is some(outlet) and outlet.level < level { return :escapes }
   cells = @bed.partition_point(ground => ground.join_level < level)
   proof prefix_holds_the_water(@bed, cells, level)
-  prove is_bed_at(@site, @bed, level)
   :held(cells, i128(level) * cells - @height_sums[cells])
 }
 
@@ -105,12 +100,7 @@ fn sum_heights(bed: [Ground]) -> List<i128> {
   claim are_height_sums(bed, result)
 
   var sums: List<i128> = [0]
-  for at, ground in bed {
-    invariant sums.size == at + 1
-      and every n in 0..=at { sums[n] == bed[..n].sum(each => each.height) }
-
-    sums.push(sums[at] + ground.height)
-  }
+  for at, ground in bed { sums.push(sums[at] + ground.height) }
 
   sums
 }
