@@ -19,3 +19,15 @@ SPEC.md is silent on these, and each can change who is paid. Each is followed by
 6. Raising the water never dries a cell or lowers the storage.
 
 ## Other rules
+- No number means "no data". A height of -9999 is a deep hole, and plot 0 or plot -9999 is listed like any other.
+- Heights, levels and plot numbers have to fit in 64 bits. A cell's area has at most 9 decimal places, and figures are printed with as many places as it has.
+- A blank line is refused, unless it's at the end of a grid file.
+- `--level` and `--present` have to be above the starting cell, and `--present` can't be above `--level`. They may be equal.
+- The start can't be on the dam, and an `--access` cell can't be under water at the present level. One that the raising floods gives no more access.
+- A slanting dam takes the nearest cell in each row or column. A tie goes to the higher number, whichever end is given first.
+- Dry land that had no access before the raising is shown as already cut off, and never as newly cut off.
+- A hollow is ground, joined through edges, that's lower than the level at which it joins. That includes ground beside the starting cell and below it. Of equal passes, the one that the flood reaches first is named, and of equal bottoms, the first in reading order.
+- Hollows are listed up to the proposed level. Those that join just as water escapes are flagged and get no figures, and later ones aren't listed.
+- Of the rim cells that flood first, the lowest is named as the place where water escapes.
+- A piece of cut off land is named by its first cell in reading order.
+- `map` draws a level that escapes, so that the leak can be found, and warns that more land may flood.
