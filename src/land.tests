@@ -37,8 +37,8 @@ test "newly cut off land is the model's" (seed: u32) {
   for present in -2..6 {
     raising = Raising { present, proposed: present + 1 + seed % 3, entrances: site.shape.rim() }
     is_wet = model.wet_cells(site, raising.proposed)
-    had_access = model.walkable_from_rim(site, present)
-    keeps_access = model.walkable_from_rim(site, raising.proposed)
+    had_access = model.walkable(site, [], present)
+    keeps_access = model.walkable(site, [], raising.proposed)
     for cell, fate in fates(flood, raising) {
       expect (fate == :newly_cut_off)
         == (had_access[cell] and not keeps_access[cell] and not is_wet[cell])

@@ -1,7 +1,7 @@
 // These tests run the real main on a simulated machine.
 import server/scenarios { CommandResult, run_command, start_command, write_file }
 import ./model
-import ./samples { random_site }
+import ./samples { Study, random_study }
 import ./sites { Site }
 
 // A river runs east along row 4, past a hill at 3,3. There's a hollow at 6,2, behind a pass at 5,2.
@@ -180,10 +180,23 @@ test "drowning the only road cuts off all the land" with scenarios {
   })
 }
 
+test "land that a second road serves isn't cut off" with scenarios {
+  with_tool(() => {
+    roads = each("--access 5,2 --access 1,1", "--access 1,1 --access 5,2")
+    run = run_command("report heights plots {valley} --level 15 {roads}")
+    expect section(run, "Dry land newly cut off from access") == """
+      piece at  area  made up of
+           3,3     1  1 of plot 30
+      """
+  })
+}
+
 test "plots and roads have to fit the site" with scenarios {
   with_tool(() => {
     report = "report heights plots {valley} --present 12 --level 15"
     expect run_command("{report} --access 2,2") == refused("--access 2,2 is already under water")
+    expect run_command("{report} --access 1,1 --access 2,2")
+      == refused("--access 2,2 is already under water")
     expect run_command("{report} --access 1,7")
       == refused("--access 1,7 is outside the grid, which runs from 1,1 to 7,6")
     write_file("plots", "1 1 1 1 1 1 1\n".repeat(6))
@@ -210,6 +223,15 @@ test "the map shows each cell's fate" with scenarios {
     expect run_command("map heights {valley} --present 12 --level 15") == CommandResult { stdout }
     expect run_command("map heights {valley} --present 15 --level 16").stdout.lines()[2]
       == ". ~ o ~ # ."
+  })
+}
+
+test "the map takes its access from the roads" with scenarios {
+  with_tool(() => {
+    map = "map heights {valley} --present 12 --level 15"
+    expect run_command("{map} --access 5,2").stdout.lines()[2] == "X ~ X ~ # X"
+    expect run_command("{map} --access 5,2 --access 3,3").stdout.lines()[2] == "X ~ . ~ # X"
+    expect run_command("{map} --access 2,2") == refused("--access 2,2 is already under water")
   })
 }
 
@@ -244,33 +266,61 @@ fn table_rows(run: CommandResult, title: Str, columns: Size) -> List<Text> {
   section(run, title).lines()[1..].map(line => line.words().list()[..columns].join(" "))
 }
 
-test "the printed figures are the model's" (seed: u32, depth: u8, rise: u8) with scenarios {
-  site = random_site(seed)
-  owners = List.filled_by(site.heights.size, cell => cell % 3)
+fn raising_options(study: Study) -> Text {
+  var options = "--level {study.proposed}"
+  if study.present is some(level) { options += " --present {level}" }
+  for road in study.roads { options += " --access {study.site.shape.position(road)}" }
+  options
+}
+
+fn check_report(study: Study, run: CommandResult) {
+  Study { site, proposed, .. } = study
   empty_level = site.heights[site.start]
-  present = empty_level + 1 + depth % 3
-  proposed = present + rise % 4
+  expect table_rows(run, "Storage by level", 3)
+    == List.filled_by(proposed - empty_level, at => model.storage_row(site, empty_level + 1 + at))
+  if model.stored(site, proposed) is none {
+    expect run.exit_code == 1 and not run.stdout.contains("Area of each plot")
+  } else {
+    expect run.exit_code == 0
+    expect table_rows(run, "Area of each plot", 7) == model.plot_rows(study)
+  }
+}
+
+fn check_map(study: Study, run: CommandResult) {
+  expect run.exit_code == if model.stored(study.site, study.proposed) is none { 1 } else { 0 }
+  expect run.stdout.cut_text("\n\n").0 == model.map_rows(study).join("\n")
+}
+
+test "the printed figures and the map are the model's" (seed: u32) with scenarios {
+  study = random_study(seed)
+  site = study.site
   with_tool(() => {
     write_grid("heights", site.heights, site.shape.columns)
-    write_grid("plots", owners, site.shape.columns)
-    run = run_command(
-      "report heights plots {site_options(site)} --present {present} --level {proposed}"
-    )
+    write_grid("plots", study.owners, site.shape.columns)
+    options = "{site_options(site)} {raising_options(study)}"
+    report = run_command("report heights plots {options}")
     if not site.is_dam.has(true) {
-      expect run.exit_code == 2
+      expect report.exit_code == 2
       return
     }
 
-    expect table_rows(run, "Storage by level", 3)
-      == List.filled_by(proposed - empty_level, at => model.storage_row(site, empty_level + 1 + at))
-    if model.stored(site, proposed) is none {
-      expect run.exit_code == 1 and not run.stdout.contains("Area of each plot")
-    } else {
-      expect run.exit_code == 0
-      expect table_rows(run, "Area of each plot", 7)
-        == model.plot_rows(site, owners, present, proposed)
-    }
+    check_report(study, report)
+    check_map(study, run_command("map heights {options}"))
   })
+}
+
+test "generated studies often depend on a second road" {
+  var with_second_road = 0
+  for seed in 0..200 {
+    study = random_study(u32(seed))
+    one_road = Study { ..study, roads: study.roads.first_items(1) }
+    if model.stored(study.site, study.proposed) is not none
+        and model.plot_rows(study) != model.plot_rows(one_road) {
+      with_second_road += 1
+    }
+  }
+
+  expect with_second_road >= 10
 }
 
 test "a reader that goes away ends the tool with 141" with scenarios {

@@ -1,4 +1,5 @@
 // A slow, plain model, written from the rules in NOTES.md. It calls none of the program's code.
+import ./samples { Study }
 import ./sites { Site }
 
 // Marks the open sources, and then any open cell beside a marked one, until nothing changes.
@@ -49,9 +50,33 @@ pub fn stored(site: Site, level: Int) -> (Int, Int)? {
   (cells, volume)
 }
 
-pub fn walkable_from_rim(site: Site, level: Int) -> List<Bool> {
+// Without any roads, the whole rim gives access.
+pub fn walkable(site: Site, roads: [Size], level: Int) -> List<Bool> {
   is_dry = wet_cells(site, level).map(is_wet => not is_wet)
-  grow(site.shape.columns, is_dry, cell => is_outermost(site, cell))
+  grow(site.shape.columns, is_dry, cell => if roads.is_empty() {
+    is_outermost(site, cell)
+  } else {
+    roads.any(road => road == cell)
+  })
+}
+
+// For each cell, whether it's wet and whether it has access, before the raising and after it.
+data Change {
+  was_wet: List<Bool>,
+  is_wet: List<Bool>,
+  had_access: List<Bool>,
+  has_access: List<Bool>,
+}
+
+fn change(study: Study) -> Change {
+  site = study.site
+  present = study.present else Int.min_value()
+  Change {
+    was_wet: wet_cells(site, present),
+    is_wet: wet_cells(site, study.proposed),
+    had_access: walkable(site, study.roads, present),
+    has_access: walkable(site, study.roads, study.proposed),
+  }
 }
 
 pub fn storage_row(site: Site, level: Int) -> Text {
@@ -63,11 +88,9 @@ pub fn storage_row(site: Site, level: Int) -> Text {
 }
 
 // A row for each plot, and then one for all of them.
-pub fn plot_rows(site: Site, owners: [Int], present: Int, proposed: Int) -> List<Text> {
-  was_wet = wet_cells(site, present)
-  is_wet = wet_cells(site, proposed)
-  had_access = walkable_from_rim(site, present)
-  has_access = walkable_from_rim(site, proposed)
+pub fn plot_rows(study: Study) -> List<Text> {
+  Change { was_wet, is_wet, had_access, has_access } = change(study)
+  owners = study.owners
   var names = Set.of(owners).keys().sorted().map(plot => "{plot}")
   names.push("all")
   names.map(name => {
@@ -85,4 +108,19 @@ pub fn plot_rows(site: Site, owners: [Int], present: Int, proposed: Int) -> List
 
     "{name} {counts.map(count => "{count}").join(" ")}"
   })
+}
+
+pub fn map_rows(study: Study) -> List<Text> {
+  Change { was_wet, is_wet, had_access, has_access } = change(study)
+  symbols = List.filled_by(is_wet.size, cell => {
+    if study.site.is_dam[cell] { return "#" }
+    if is_wet[cell] and is_outermost(study.site, cell) { return "!" }
+    if is_wet[cell] {
+      return if was_wet[cell] { "~" } else { "+" }
+    }
+
+    if has_access[cell] { "." } else if had_access[cell] { "X" } else { "o" }
+  })
+
+  symbols.chunks(study.site.shape.columns).map(row => row.join(" "))
 }

@@ -1,6 +1,6 @@
 // Sites for the tests: some drawn by hand, and some generated.
 import random
-import ./grid { Shape }
+import ./grid { Cell, Shape }
 import ./sites { Site }
 
 // Each digit is a height, # is the dam, and S is the start, whose height is 0.
@@ -27,4 +27,52 @@ pub fn random_site(seed: u32) -> Site {
   )
   is_dam = List.filled_by(count, cell => cell != start and rng.below(8) == 0)
   Site { shape, heights, is_dam, start }
+}
+
+// A site that holds water up to level 5 or so, and then has many islands and hollows.
+pub fn random_basin(seed: u32) -> Site {
+  var rng = random.new(seed)
+  shape = Shape { rows: rng.between(5, 12), columns: rng.between(5, 12) }
+  start = rng.between(1, shape.rows - 2) * shape.columns + rng.between(1, shape.columns - 2)
+  heights = List.filled_by(shape.cell_count(), cell => if shape.is_on_rim(cell) {
+    rng.between(5, 9)
+  } else {
+    rng.between(-1, 5)
+  })
+
+  is_dam = List.filled_by(heights.size, cell => cell != start and rng.below(16) == 0)
+  Site { shape, heights, is_dam, start }
+}
+
+// All that a user gives the command.
+pub data Study {
+  site: Site,
+  owners: List<Int>,
+  present: Int?,
+  proposed: Int,
+  roads: List<Cell>,  // Without any, the whole rim gives access.
+}
+
+// The levels and roads are ones that the command accepts.
+pub fn random_study(seed: u32) -> Study {
+  var rng = random.new(seed ^ 1)
+  site = if rng.below(3) == 0 { random_site(seed) } else { random_basin(seed) }
+  present = site.heights[site.start] + 1 + rng.below(3)
+  proposed = present + rng.below(4)
+  dry = List
+    .filled_by(site.heights.size, cell => cell)
+    .filter(cell => site.heights[cell] >= present)
+  hilltops = dry.filter(cell => site.heights[cell] >= proposed and not site.shape.is_on_rim(cell))
+  var roads = List<Cell>()
+  for _ in 0..rng.below(5) {
+    if rng.choice(if rng.below(3) == 0 { dry } else { hilltops }) is some(cell) { roads.push(cell) }
+  }
+
+  Study {
+    site,
+    owners: List.filled_by(site.heights.size, _ => rng.below(4) * 5 - 5),
+    present: if rng.below(4) == 0 { none } else { present },
+    proposed,
+    roads,
+  }
 }
