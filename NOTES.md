@@ -27,6 +27,7 @@ SPEC.md is silent on these, and each can change who is paid. Each is followed by
 - A slanting dam takes the nearest cell in each row or column. A tie goes to the higher number, whichever end is given first.
 - Dry land that had no access before the raising is shown as already cut off, and never as newly cut off.
 - A hollow is ground, joined through edges, that's lower than the level at which it joins. That includes ground beside the starting cell and below it. Of equal passes, the one that the flood reaches first is named, and of equal bottoms, the first in reading order.
+- Among cells that join at the same level, the flood always goes on to the first in reading order that's beside it. Hollows that join at the same level are listed as it reaches their passes, and those behind one pass go above, left, right, below.
 - Hollows are listed up to the proposed level. Those that join just as water escapes are flagged and get no figures, and later ones aren't listed.
 - Of the rim cells that flood first, the lowest is named as the place where water escapes.
 - A piece of cut off land is named by its first cell in reading order.

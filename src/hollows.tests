@@ -28,6 +28,15 @@ test "a hollow with two passes is listed once" {
   expect hollows == [Hollow { join_level: 4, pass: 7, bottom: 8, storage: :held(2, 5) }]
 }
 
+test "hollows behind one pass are listed by its sides" {
+  hollows = joined_by(Flood(drawn_site(["99999", "99S99", "91429", "99399", "99999"])), 5)
+  expect hollows.map(hollow => hollow.bottom) == [11, 13, 17]
+}
+
+test "a hollow that only joins after water has escaped isn't listed" {
+  expect joined_by(Flood(drawn_site(["99999", "3S419", "99999"])), 9).is_empty()
+}
+
 test "storage grows by a layer of water, and by the hollows that join" (seed: u32) {
   site = random_site(seed)
   hollows = joined_by(Flood(site), 19)

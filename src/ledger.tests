@@ -25,6 +25,17 @@ test "the plots add up to the grand total" (cells: List<(u8, Fate)>) {
   }
 }
 
+type Row = List<(u8, Fate)> where it.size >= 1
+
+test "the pieces add up to each plot's newly cut off land" (row: Row) {
+  plots = row.map(cell => Int(cell.0 % 3))
+  fates = row.map(cell => cell.1)
+  pieces = cut_off_pieces(Shape { rows: 1, columns: row.size }, plots, fates)
+  for plot, account in accounts(plots, fates) {
+    expect pieces.sum(piece => piece.cells_by_plot.get(plot) else 0) == account.newly_cut_off
+  }
+}
+
 test "a piece of cut off land may span plots, and ends at a corner" {
   fates: List<Fate> = [
     :newly_cut_off,

@@ -191,6 +191,14 @@ test "land that a second road serves isn't cut off" with scenarios {
   })
 }
 
+test "an old island is in no piece of newly cut off land" with scenarios {
+  with_tool(() => {
+    run = run_command("report heights plots {valley} --present 15 --level 16")
+    expect table_rows(run, "Area of each plot").last() == "all 42 11 31 0 0 1"
+    expect section(run, "Dry land newly cut off from access") == "none"
+  })
+}
+
 test "plots and roads have to fit the site" with scenarios {
   with_tool(() => {
     report = "report heights plots {valley} --present 12 --level 15"
@@ -261,9 +269,9 @@ fn site_options(site: Site) -> Text {
   options
 }
 
-// A table's rows without its headings, cut to this many columns, with one space between them.
-fn table_rows(run: CommandResult, title: Str, columns: Size) -> List<Text> {
-  section(run, title).lines()[1..].map(line => line.words().list()[..columns].join(" "))
+// A table's rows without its headings, with one space between their words.
+fn table_rows(run: CommandResult, title: Str) -> List<Text> {
+  section(run, title).lines()[1..].map(line => line.words().list().join(" "))
 }
 
 fn raising_options(study: Study) -> Text {
@@ -275,14 +283,14 @@ fn raising_options(study: Study) -> Text {
 
 fn check_report(study: Study, run: CommandResult) {
   Study { site, proposed, .. } = study
-  empty_level = site.heights[site.start]
-  expect table_rows(run, "Storage by level", 3)
-    == List.filled_by(proposed - empty_level, at => model.storage_row(site, empty_level + 1 + at))
+  expect table_rows(run, "Storage by level") == model.storage_rows(study)
+  expect table_rows(run, "Hollows, in the order they join") == model.hollow_rows(site, proposed)
   if model.stored(site, proposed) is none {
     expect run.exit_code == 1 and not run.stdout.contains("Area of each plot")
   } else {
     expect run.exit_code == 0
-    expect table_rows(run, "Area of each plot", 7) == model.plot_rows(study)
+    expect table_rows(run, "Area of each plot") == model.plot_rows(study)
+    expect table_rows(run, "Dry land newly cut off from access") == model.piece_rows(study)
   }
 }
 
@@ -309,18 +317,19 @@ test "the printed figures and the map are the model's" (seed: u32) with scenario
   })
 }
 
-test "generated studies often depend on a second road" {
-  var with_second_road = 0
+test "generated studies often have a second road that matters, and each kind of cut off land" {
+  var with_second_road = 0, with_old_island = 0, with_new_island = 0
   for seed in 0..200 {
     study = random_study(u32(seed))
+    if model.stored(study.site, study.proposed) is none { continue }
     one_road = Study { ..study, roads: study.roads.first_items(1) }
-    if model.stored(study.site, study.proposed) is not none
-        and model.plot_rows(study) != model.plot_rows(one_road) {
-      with_second_road += 1
-    }
+    if model.plot_rows(study) != model.plot_rows(one_road) { with_second_road += 1 }
+    map = model.map_rows(study).join("")
+    if map.has('o') { with_old_island += 1 }
+    if map.has('X') { with_new_island += 1 }
   }
 
-  expect with_second_road >= 10
+  expect with_second_road >= 20 and with_old_island >= 15 and with_new_island >= 20
 }
 
 test "a reader that goes away ends the tool with 141" with scenarios {

@@ -79,12 +79,20 @@ fn change(study: Study) -> Change {
   }
 }
 
-pub fn storage_row(site: Site, level: Int) -> Text {
-  if stored(site, level) is some((cells, volume)) {
-    "{level} {cells} {volume}"
-  } else {
-    "{level} - -"
+pub fn storage_rows(study: Study) -> List<Text> {
+  var rows = List<Text>()
+  for level in study.site.heights[study.site.start] + 1..=study.proposed {
+    figures = stored(study.site, level)
+    var notes = List<Str>()
+    if figures is none { notes.push(" ESCAPES") }
+    if study.present == level { notes.push(" present") }
+    if study.proposed == level { notes.push(" proposed") }
+    rows.push(
+      "{level} {figures.map(((cells, volume)) => "{cells} {volume}") else "- -"}{notes.join(",")}"
+    )
   }
+
+  rows
 }
 
 // A row for each plot, and then one for all of them.
@@ -108,6 +116,95 @@ pub fn plot_rows(study: Study) -> List<Text> {
 
     "{name} {counts.map(count => "{count}").join(" ")}"
   })
+}
+
+// The marked cells that are joined through edges, with the groups and their cells in reading order.
+fn groups(columns: Int, is_marked: [Bool]) -> List<List<Int>> {
+  var found = List<List<Int>>()
+  for first, is_member in is_marked {
+    if not is_member or found.any(group => group.has(first)) { continue }
+    is_joined = grow(columns, is_marked, cell => cell == first)
+    found.push(List.filled_by(is_marked.size, cell => cell).filter(cell => is_joined[cell]))
+  }
+
+  found
+}
+
+fn name_of(site: Site, cell: Int) -> Text {
+  "{cell / site.shape.columns + 1},{cell % site.shape.columns + 1}"
+}
+
+pub fn piece_rows(study: Study) -> List<Text> {
+  Change { is_wet, had_access, has_access, .. } = change(study)
+  is_cut_off = List.filled_by(
+    is_wet.size,
+    cell => not is_wet[cell] and had_access[cell] and not has_access[cell],
+  )
+  groups(study.site.shape.columns, is_cut_off).map(cells => {
+    owners = cells.map(cell => study.owners[cell])
+    shares = Set.of(owners)
+      .keys()
+      .sorted()
+      .map(plot => "{owners.count(owner => owner == plot)} of plot {plot}")
+    "{name_of(study.site, cells[0])} {cells.size} {shares.join(", ")}"
+  })
+}
+
+fn share_edge(columns: Int, a: Int, b: Int) -> Bool {
+  (a / columns - b / columns).abs() + (a % columns - b % columns).abs() == 1
+}
+
+// The flood takes one cell at a time: of those beside it, the lowest, where all that are under its
+// surface count as equal, and then the first in reading order.
+fn flooding_order(site: Site) -> List<Int> {
+  columns = site.shape.columns
+  var order = List<Int>(), shore: List<Int> = [site.start], surface = site.heights[site.start]
+  while shore.min_by(cell => (max(surface, site.heights[cell]), cell)) is some(lowest) {
+    cell = copy lowest
+    surface = max(surface, site.heights[cell])
+    order.push(cell)
+    shore.retain(other => other != cell)
+    for next, is_dam in site.is_dam {
+      if share_edge(columns, cell, next) and not is_dam and not order.has(next) {
+        shore.push_unique(next)
+      }
+    }
+  }
+
+  order
+}
+
+// A hollow is ground that floods as soon as water is above a level, though it's below that level.
+pub fn hollow_rows(site: Site, proposed: Int) -> List<Text> {
+  columns = site.shape.columns
+  order = flooding_order(site)
+  var rows = List<Text>()
+  for level in site.heights[site.start]..proposed {
+    if stored(site, level) is none { break }
+    was_wet = wet_cells(site, level)
+    is_wet = wet_cells(site, level + 1)
+    is_hollow = List.filled_by(
+      is_wet.size,
+      cell => is_wet[cell] and not was_wet[cell] and site.heights[cell] < level,
+    )
+    var unlisted = groups(columns, is_hollow)
+    for pass in order {
+      for side in [pass - columns, pass - 1, pass + 1, pass + columns] {
+        if not share_edge(columns, pass, side) { continue }
+        cells = unlisted.remove(unlisted.find_where(group => group.has(side)) else continue)
+        bottom = cells.min_by(cell => site.heights[cell]) else panic("a group has a cell")
+        figures = if stored(site, level + 1) is none {
+          "- - ESCAPES"
+        } else {
+          "{cells.size} {cells.sum(cell => level - site.heights[cell])}"
+        }
+
+        rows.push("{level} {name_of(site, pass)} {name_of(site, bottom)} {figures}")
+      }
+    }
+  }
+
+  rows
 }
 
 pub fn map_rows(study: Study) -> List<Text> {

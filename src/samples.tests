@@ -34,12 +34,13 @@ pub fn random_basin(seed: u32) -> Site {
   var rng = random.new(seed)
   shape = Shape { rows: rng.between(5, 12), columns: rng.between(5, 12) }
   start = rng.between(1, shape.rows - 2) * shape.columns + rng.between(1, shape.columns - 2)
-  heights = List.filled_by(shape.cell_count(), cell => if shape.is_on_rim(cell) {
+  var heights = List.filled_by(shape.cell_count(), cell => if shape.is_on_rim(cell) {
     rng.between(5, 9)
   } else {
-    rng.between(-1, 5)
+    rng.between(-4, 5)
   })
 
+  heights[start] = rng.between(-1, 1)
   is_dam = List.filled_by(heights.size, cell => cell != start and rng.below(16) == 0)
   Site { shape, heights, is_dam, start }
 }
