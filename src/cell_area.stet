@@ -24,3 +24,9 @@ expect scaled(4, 6.25) == "25.00"
 expect scaled(3, 0.0025) == "0.0075"
 expect scaled(1, 0.000000001) == "0.000000001"
 expect scaled(i128.max_value(), 2.5) == "425352958651173079329218259289710264317.5"
+
+test "a scaled amount reads back as the exact product" (amount: u16, digits: u16, shift: u8) {
+  area = CellArea.units((Int(digits) + 1) * 10.pow(Int(shift) % 10))
+  (whole, fraction) = scaled(amount, area).cut('.')
+  expect "{whole}{(fraction else "").pad_end(9, '0')}".to_int() == Int(amount) * area.units
+}

@@ -16,6 +16,8 @@ test "a dam may bend, or be one cell, and there may be several" {
   expect drawn(["1,1:3,1:3,3", "1,5"]) == ["#...#", "#....", "###.."]
 }
 
+test "a line reads back as it was written" (line: Line) { expect Line.read("{line}") == line }
+
 test "a line needs whole points" {
   expect Line.read(each("", "1,1:", ":1,1", "1,1:2", "1,1-2,2")) is none
 }

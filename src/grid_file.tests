@@ -3,6 +3,17 @@ test "cells are separated by spaces, tabs or commas" {
   expect parse(text) == Grid { shape: Shape { rows: 2, columns: 3 }, values: [1, -2, 3, 4, 5, 6] }
 }
 
+type Values = List<Int> where it.size >= 1
+
+test "a grid reads back as it was written" (values: Values, width: u8) {
+  columns = 1 + Int(width) % values.size
+  shape = Shape { rows: values.size / columns, columns }
+  written = values[..shape.cell_count()]
+  gap = each(" ", "\t", ",", " , ")
+  rows = written.chunks(columns).map(row => row.map(value => "{value}").join(gap))
+  expect parse(rows.join(each("\n", "\r\n", "\r"))) == Grid { shape, values: written }
+}
+
 test "lines may end with a carriage return alone" {
   expect parse("1 2\r3 4\r") == parse("1 2\n3 4\n")
 }

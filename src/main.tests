@@ -62,11 +62,17 @@ test "joins marks land that the dam shuts off" with scenarios {
 test "a bad site is refused" with scenarios {
   with_tool(() => {
     write_file("uneven", "1 2\n3")
+    write_file("fraction", "1 2 3.5\n4 5 6")
+    write_file("blank", "\n")
     outside = "is outside the grid, which runs from 1,1 to 7,6"
     expect run_command("joins lost {valley}") == refused("lost: no such file or folder")
     expect run_command("joins uneven {valley}")
       == refused("uneven: row 2 has 1 cell, but row 1 has 2")
+    expect run_command("joins fraction {valley}")
+      == refused("fraction: row 1, column 3 isn't a whole number that fits in 64 bits")
+    expect run_command("joins blank {valley}") == refused("blank: there's no grid in it")
     expect run_command("joins heights --dam 3,5:8,5 --start 4,4") == refused("--dam 8,5 {outside}")
+    expect run_command("joins heights {valley} --dam 1,0:1,1") == refused("--dam 1,0 {outside}")
     expect run_command("joins heights --dam 4,5 --start 0,4") == refused("--start 0,4 {outside}")
     expect run_command("joins heights --dam 3,5:5,5 --start 4,5")
       == refused("--start 4,5 is on the dam")
@@ -210,6 +216,9 @@ test "plots and roads have to fit the site" with scenarios {
     write_file("plots", "1 1 1 1 1 1 1\n".repeat(6))
     expect run_command(report)
       == refused("the plots are 6 rows of 7, but the heights are 7 rows of 6")
+    write_file("plots", "1 1 1 1 1 1 1\n".repeat(7))
+    expect run_command(report)
+      == refused("the plots are 7 rows of 7, but the heights are 7 rows of 6")
   })
 }
 
@@ -269,9 +278,11 @@ fn site_options(site: Site) -> Text {
   options
 }
 
-// A table's rows without its headings, with one space between their words.
+fn single_spaced(line: Str) -> Text { line.words().list().join(" ") }
+
+// A table's rows without its headings.
 fn table_rows(run: CommandResult, title: Str) -> List<Text> {
-  section(run, title).lines()[1..].map(line => line.words().list().join(" "))
+  section(run, title).lines()[1..].map(line => single_spaced(line))
 }
 
 fn raising_options(study: Study) -> Text {
@@ -282,10 +293,10 @@ fn raising_options(study: Study) -> Text {
 }
 
 fn check_report(study: Study, run: CommandResult) {
-  Study { site, proposed, .. } = study
+  expect run.stdout.cut_text("\n\n").0 == model.summary(study).join("\n")
   expect table_rows(run, "Storage by level") == model.storage_rows(study)
-  expect table_rows(run, "Hollows, in the order they join") == model.hollow_rows(site, proposed)
-  if model.stored(site, proposed) is none {
+  expect table_rows(run, "Hollows, in the order they join") == model.hollow_rows(study)
+  if model.stored(study.site, study.proposed) is none {
     expect run.exit_code == 1 and not run.stdout.contains("Area of each plot")
   } else {
     expect run.exit_code == 0
@@ -299,14 +310,16 @@ fn check_map(study: Study, run: CommandResult) {
   expect run.stdout.cut_text("\n\n").0 == model.map_rows(study).join("\n")
 }
 
-test "the printed figures and the map are the model's" (seed: u32) with scenarios {
+test "all that the three commands print is the model's" (seed: u32) with scenarios {
   study = random_study(seed)
   site = study.site
   with_tool(() => {
     write_grid("heights", site.heights, site.shape.columns)
     write_grid("plots", study.owners, site.shape.columns)
     options = "{site_options(site)} {raising_options(study)}"
-    report = run_command("report heights plots {options}")
+    report = run_command(
+      "report heights plots {options} --cell-area {study.cell_area} --step {study.step}"
+    )
     if not site.is_dam.has(true) {
       expect report.exit_code == 2
       return
@@ -314,6 +327,8 @@ test "the printed figures and the map are the model's" (seed: u32) with scenario
 
     check_report(study, report)
     check_map(study, run_command("map heights {options}"))
+    joins = run_command("joins heights {site_options(site)}")
+    expect joins.stdout.lines().map(line => single_spaced(line)) == model.join_rows(site)
   })
 }
 

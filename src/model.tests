@@ -79,16 +79,51 @@ fn change(study: Study) -> Change {
   }
 }
 
+// For each cell, the highest level at which it's dry. All of a sample's heights are in -9..30.
+pub fn last_dry_levels(site: Site) -> List<Int?> {
+  var levels: List<Int?> = List.filled(site.heights.size, none)
+  for level in reverse -9..30 {
+    for cell, is_wet in wet_cells(site, level + 1) {
+      if is_wet { levels[cell] = level }
+    }
+  }
+
+  levels
+}
+
+pub fn summary(study: Study) -> List<Text> {
+  site = study.site
+  var exits = List<(Int, Int, Int)>()
+  for cell, join in last_dry_levels(site) {
+    if join is some(level) and is_outermost(site, cell) {
+      exits.push((level, site.heights[cell], cell))
+    }
+  }
+
+  [
+    "Present level: {study.present.map(level => "{level}") else "none"}",
+    "Proposed level: {study.proposed}",
+    "Area of one cell: {study.cell_area}",
+    if exits.sorted().first() is some((level, _, cell)) {
+      "Above level {level}, water escapes the surveyed grid at {name_of(site, cell)}."
+    } else {
+      "The dam encloses the water, so it escapes at no level."
+    },
+  ]
+}
+
 pub fn storage_rows(study: Study) -> List<Text> {
+  area = study.cell_area
   var rows = List<Text>()
   for level in study.site.heights[study.site.start] + 1..=study.proposed {
+    if level % study.step != 0 and study.present != level and study.proposed != level { continue }
     figures = stored(study.site, level)
     var notes = List<Str>()
     if figures is none { notes.push(" ESCAPES") }
     if study.present == level { notes.push(" present") }
     if study.proposed == level { notes.push(" proposed") }
     rows.push(
-      "{level} {figures.map(((cells, volume)) => "{cells} {volume}") else "- -"}{notes.join(",")}"
+      "{level} {figures.map(((cells, volume)) => "{cells * area} {volume * area}") else "- -"}{notes.join(",")}"
     )
   }
 
@@ -114,7 +149,7 @@ pub fn plot_rows(study: Study) -> List<Text> {
       cells.count(cell => not is_wet[cell] and not had_access[cell]),
     ]
 
-    "{name} {counts.map(count => "{count}").join(" ")}"
+    "{name} {counts.map(count => "{count * study.cell_area}").join(" ")}"
   })
 }
 
@@ -145,8 +180,8 @@ pub fn piece_rows(study: Study) -> List<Text> {
     shares = Set.of(owners)
       .keys()
       .sorted()
-      .map(plot => "{owners.count(owner => owner == plot)} of plot {plot}")
-    "{name_of(study.site, cells[0])} {cells.size} {shares.join(", ")}"
+      .map(plot => "{owners.count(owner => owner == plot) * study.cell_area} of plot {plot}")
+    "{name_of(study.site, cells[0])} {cells.size * study.cell_area} {shares.join(", ")}"
   })
 }
 
@@ -175,7 +210,8 @@ fn flooding_order(site: Site) -> List<Int> {
 }
 
 // A hollow is ground that floods as soon as water is above a level, though it's below that level.
-pub fn hollow_rows(site: Site, proposed: Int) -> List<Text> {
+pub fn hollow_rows(study: Study) -> List<Text> {
+  Study { site, proposed, cell_area, .. } = study
   columns = site.shape.columns
   order = flooding_order(site)
   var rows = List<Text>()
@@ -196,7 +232,7 @@ pub fn hollow_rows(site: Site, proposed: Int) -> List<Text> {
         figures = if stored(site, level + 1) is none {
           "- - ESCAPES"
         } else {
-          "{cells.size} {cells.sum(cell => level - site.heights[cell])}"
+          "{cells.size * cell_area} {cells.sum(cell => level - site.heights[cell]) * cell_area}"
         }
 
         rows.push("{level} {name_of(site, pass)} {name_of(site, bottom)} {figures}")
@@ -220,4 +256,13 @@ pub fn map_rows(study: Study) -> List<Text> {
   })
 
   symbols.chunks(study.site.shape.columns).map(row => row.join(" "))
+}
+
+pub fn join_rows(site: Site) -> List<Text> {
+  var labels = List<Text>()
+  for cell, join in last_dry_levels(site) {
+    labels.push(if site.is_dam[cell] { "#" } else { join.map(level => "{level}") else "-" })
+  }
+
+  labels.chunks(site.shape.columns).map(row => row.join(" "))
 }

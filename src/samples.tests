@@ -52,6 +52,8 @@ pub data Study {
   present: Int?,
   proposed: Int,
   roads: List<Cell>,  // Without any, the whole rim gives access.
+  cell_area: Int,
+  step: Int,
 }
 
 // The levels and roads are ones that the command accepts.
@@ -75,5 +77,7 @@ pub fn random_study(seed: u32) -> Study {
     present: if rng.below(4) == 0 { none } else { present },
     proposed,
     roads,
+    cell_area: rng.between(1, 3),
+    step: max(rng.below(4), 1),
   }
 }
