@@ -18,15 +18,58 @@ pub Line is FromText {
   }
 }
 
+// The rule itself: a dam stands on the cells of its lines, and on no others.
+pub spec fn is_footprint(shape: Shape, lines: [Line], is_dam: [Bool]) -> Bool {
+  is_dam.size == shape.cell_count()
+    and every cell, is_marked in is_dam { is_marked == is_on_dam(lines, shape.position(cell)) }
+}
+
+pub spec fn is_on_dam(lines: [Line], position: Position) -> Bool {
+  any line in lines { is_on_line(line.points, position) }
+}
+
+spec fn is_on_line(points: [Position], position: Position) -> Bool {
+  any i in 0..points.size { is_on_stretch(points[max(i - 1, 0)], points[i], position) }
+}
+
+// A steep stretch takes the nearest cell in each row that it spans, and any other in each column.
+spec fn is_on_stretch(from: Position, to: Position, position: Position) -> Bool {
+  opaque
+
+  if from == to { return position == from }
+  down = to.row - from.row
+  across = to.column - from.column
+  if down.abs() >= across.abs() {
+    is_nearest(down, across, position.row - from.row, position.column - from.column)
+  } else {
+    is_nearest(across, down, position.column - from.column, position.row - from.row)
+  }
+}
+
+// Whether (x, y) is within half a cell of the line from (0, 0) to (run, rise). A tie goes to the
+// higher y.
+spec fn is_nearest(run: Int, rise: Int, x: Int, y: Int) -> Bool {
+  min(0, run) <= x <= max(0, run) and -run.abs() < 2 * (y * run.abs() - rise * x.abs()) <= run.abs()
+}
+
 // Says for each cell whether a dam stands on it.
 pub fn footprint(shape: Shape, lines: [Line]) -> List<Bool> {
   require lines.all(line => line.points.all(point => shape.has(point)))
+  claim is_footprint(shape, lines, result)
 
   var is_dam = List.filled(shape.cell_count(), false)
-  for line in lines {
+  for laid, line in lines {
+    invariant is_footprint(shape, lines[..laid], is_dam)
+
+    spec before = is_dam
     var from = line.points[0]
-    for to in line.points {
-      for position in stretch(from, to) { is_dam[shape.cell_at(position)] = true }
+    for at, to in line.points {
+      invariant from == line.points[max(at - 1, 0)] and is_dam.size == before.size
+      invariant every cell, is_marked in is_dam {
+        is_marked == (before[cell] or is_on_line(line.points[..at], shape.position(cell)))
+      }
+
+      mark(shape, edit is_dam, stretch(from, to))
       from = to
     }
   }
@@ -34,9 +77,25 @@ pub fn footprint(shape: Shape, lines: [Line]) -> List<Bool> {
   is_dam
 }
 
+fn mark(shape: Shape, edit is_dam: [Bool], positions: [Position]) {
+  require is_dam.size == shape.cell_count()
+  claim every cell, was_marked in old is_dam {
+    is_dam[cell] == (was_marked or positions.has(shape.position(cell)))
+  }
+
+  for at, position in positions {
+    invariant every cell, was_marked in old is_dam {
+      is_dam[cell] == (was_marked or positions[..at].has(shape.position(cell)))
+    }
+
+    is_dam[shape.cell_at(position)] = true
+  }
+}
+
 // The cells nearest to a straight line. It's enough that each touches the next at a corner, since
 // water only moves through edges.
 fn stretch(from: Position, to: Position) -> List<Position> {
+  claim every position: Position { result.has(position) == is_on_stretch(from, to, position) }
   claim result.first() == from and result.last() == to
   claim every i in 1..result.size {
     (result[i].row - result[i - 1].row).abs() <= 1
@@ -47,21 +106,69 @@ fn stretch(from: Position, to: Position) -> List<Position> {
   across = to.column - from.column
   steps = max(down.abs(), across.abs())
   if steps == 0 { return [from] }
-  prove every step in 1..=steps {
-    (share(down, step, steps) - share(down, step - 1, steps)).abs() <= 1
-      and (share(across, step, steps) - share(across, step - 1, steps)).abs() <= 1
-  }
-
-  List.filled_by(steps + 1, step => Position {
+  cells = List.filled_by(steps + 1, step => Position {
     row: from.row + share(down, step, steps),
     column: from.column + share(across, step, steps),
   })
+
+  proof steps_make_the_stretch(from, to, steps, cells)
+  cells
 }
 
 // Returns distance * step / steps, to the nearest whole number. A half always rounds up, so that a
 // line has the same cells from either end.
 fn share(distance: Int, step: Int, steps: Int) -> Int {
   require steps >= 1
+  claim is_share(distance, step, steps, result)
 
   (2 * distance * step + steps).floor_div(2 * steps)
+}
+
+spec fn is_share(distance: Int, step: Int, steps: Int, part: Int) -> Bool {
+  -steps < 2 * (part * steps - distance * step) <= steps
+}
+
+proof fn steps_make_the_stretch(from: Position, to: Position, steps: Int, cells: [Position]) {
+  spec down = to.row - from.row
+  spec across = to.column - from.column
+
+  require steps == max(down.abs(), across.abs()) and steps >= 1 and cells.size == steps + 1
+  require every step, cell in cells {
+    is_share(down, step, steps, cell.row - from.row)
+      and is_share(across, step, steps, cell.column - from.column)
+  }
+
+  claim every cell: Position { cells.has(cell) == is_on_stretch(from, to, cell) }
+
+  prove every step, cell in cells { is_on_stretch(from, to, cell) } by {
+    step_is_nearest(down, across, step, steps, cell.row - from.row, cell.column - from.column)
+    step_is_nearest(across, down, step, steps, cell.column - from.column, cell.row - from.row)
+  }
+
+  prove every cell: Position {
+    if is_on_stretch(from, to, cell) { cells.has(cell) }
+  } by {
+    row = cell.row - from.row
+    column = cell.column - from.column
+    step = if down.abs() >= across.abs() { row.abs() } else { column.abs() }
+    prove 0 <= step <= steps
+    step_is_nearest(down, across, step, steps, row, column)
+    step_is_nearest(across, down, step, steps, column, row)
+    share_is_unique(down, step, steps, row, cells[step].row - from.row)
+    share_is_unique(across, step, steps, column, cells[step].column - from.column)
+    prove cells[step] == cell
+  }
+}
+
+proof fn step_is_nearest(run: Int, rise: Int, step: Int, steps: Int, x: Int, y: Int) {
+  require steps >= 1 and 0 <= step <= steps
+  claim if run.abs() == steps {
+    (is_share(run, step, steps, x) and is_share(rise, step, steps, y))
+      == (is_nearest(run, rise, x, y) and x.abs() == step)
+  }
+}
+
+proof fn share_is_unique(distance: Int, step: Int, steps: Int, a: Int, b: Int) {
+  require steps >= 1
+  claim if is_share(distance, step, steps, a) and is_share(distance, step, steps, b) { a == b }
 }

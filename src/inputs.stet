@@ -8,7 +8,22 @@ import ./sites { Site }
 
 pub data Refusal { message: Text }
 
+// The site has the heights that were read, and the dam and the start where the user put them.
+pub spec fn is_site_of(heights: Grid, dams: [dam.Line], start: Position, made: Site) -> Bool {
+  made.shape == heights.shape
+    and made.heights == heights.values
+    and made.shape.position(made.start) == start
+    and dam.is_footprint(made.shape, dams, made.is_dam)
+}
+
 pub fn site(take heights: Grid, dams: [dam.Line], start: Position) -> Site {
+  claim succeeds
+    == ((old heights).shape.has(start) and not dam.is_on_dam(dams, start) and every line in dams {
+      every point in line.points { (old heights).shape.has(point) }
+    })
+
+  claim if succeeds { is_site_of(old heights, dams, start, result) }
+
   shape = heights.shape
   for line in dams {
     for point in line.points { _ = locate(shape, "--dam", point) }
