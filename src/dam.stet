@@ -1,5 +1,5 @@
 // Turns a dam line into the cells that the dam stands on.
-import ./grid { Position, Shape }
+import ./grid { Cell, Position, Shape }
 
 // Straight stretches of dam join each point to the next. A single point is a dam of one cell.
 pub data Line { points: List<Position> } where points.size >= 1
@@ -50,6 +50,42 @@ spec fn is_on_stretch(from: Position, to: Position, position: Position) -> Bool 
 // higher y.
 spec fn is_nearest(run: Int, rise: Int, x: Int, y: Int) -> Bool {
   min(0, run) <= x <= max(0, run) and -run.abs() < 2 * (y * run.abs() - rise * x.abs()) <= run.abs()
+}
+
+// Whether a step from the middle of a to the middle of b, its neighbor, meets the exact line
+// between two points. It's plain geometry, and says nothing of how the dam's cells are chosen.
+spec fn meets(from: Position, to: Position, a: Position, b: Position) -> Bool {
+  min(side(from, to, a), side(from, to, b)) <= 0 <= max(side(from, to, a), side(from, to, b))
+    and overlap(from.row, to.row, a.row, b.row)
+    and overlap(from.column, to.column, a.column, b.column)
+}
+
+// This is above 0 on one side of the line, and below 0 on the other.
+spec fn side(from: Position, to: Position, at: Position) -> Int {
+  (at.column - from.column) * (to.row - from.row) - (at.row - from.row) * (to.column - from.column)
+}
+
+spec fn overlap(a: Int, b: Int, c: Int, d: Int) -> Bool {
+  max(min(a, b), min(c, d)) <= min(max(a, b), max(c, d))
+}
+
+// Water can't slip through a dam at any angle: of two cells that share an edge and have a line
+// between them, one is on the dam.
+pub proof fn dam_has_no_gap(
+  shape: Shape,
+  lines: [Line],
+  is_dam: [Bool],
+  line: Line,
+  end: Size,
+  a: Cell,
+  b: Cell,
+) {
+  require is_footprint(shape, lines, is_dam) and lines.has(line) and 1 <= end < line.points.size
+  require shape.share_edge(a, b)
+  require meets(line.points[end - 1], line.points[end], shape.position(a), shape.position(b))
+  claim is_dam[a] or is_dam[b]
+
+  stretch_has_no_gap(line.points[end - 1], line.points[end], shape.position(a), shape.position(b))
 }
 
 // Says for each cell whether a dam stands on it.
@@ -171,4 +207,38 @@ proof fn step_is_nearest(run: Int, rise: Int, step: Int, steps: Int, x: Int, y: 
 proof fn share_is_unique(distance: Int, step: Int, steps: Int, a: Int, b: Int) {
   require steps >= 1
   claim if is_share(distance, step, steps, a) and is_share(distance, step, steps, b) { a == b }
+}
+
+proof fn stretch_has_no_gap(from: Position, to: Position, a: Position, b: Position) {
+  require (a.row - b.row).abs() + (a.column - b.column).abs() == 1 and meets(from, to, a, b)
+  claim is_on_stretch(from, to, a) or is_on_stretch(from, to, b)
+
+  down = to.row - from.row
+  across = to.column - from.column
+  if from == to {} else if down.abs() >= across.abs() {
+    one_is_nearest(
+      down,
+      across,
+      a.row - from.row,
+      a.column - from.column,
+      b.row - from.row,
+      b.column - from.column,
+    )
+  } else {
+    one_is_nearest(
+      across,
+      down,
+      a.column - from.column,
+      a.row - from.row,
+      b.column - from.column,
+      b.row - from.row,
+    )
+  }
+}
+
+proof fn one_is_nearest(run: Int, rise: Int, x: Int, y: Int, next_x: Int, next_y: Int) {
+  require run != 0 and rise.abs() <= run.abs() and (x - next_x).abs() + (y - next_y).abs() == 1
+  require overlap(0, run, x, next_x) and overlap(0, rise, y, next_y)
+  require overlap(0, 0, y * run - x * rise, next_y * run - next_x * rise)
+  claim is_nearest(run, rise, x, y) or is_nearest(run, rise, next_x, next_y)
 }

@@ -22,6 +22,22 @@ test "a line needs whole points" {
   expect Line.read(each("", "1,1:", ":1,1", "1,1:2", "1,1-2,2")) is none
 }
 
+type Reach = Int where 2 <= it <= 6
+type Lean = Int where -1 <= it <= 1
+
+test "a ring of dam holds its water, whatever its corners" (reach: [Reach; 4], lean: [Lean; 4]) {
+  shape = Shape { rows: 17, columns: 17 }
+  corners = [
+    Position { row: 8 - reach[0], column: 9 + lean[0] },
+    Position { row: 9 + lean[1], column: 10 + reach[1] },
+    Position { row: 10 + reach[2], column: 9 + lean[2] },
+    Position { row: 9 + lean[3], column: 8 - reach[3] },
+  ]
+  is_dam = footprint(shape, [Line { points: List.filled_by(5, at => corners[at % 4]) }])
+  start = shape.cell_at(Position { row: 9, column: 9 })
+  expect Flood(Site { shape, heights: List.filled(289, 0), is_dam, start }).outlet() is none
+}
+
 type Column = Int where 2 <= it <= 19
 
 test "no water crosses a dam that spans the grid, at any angle" (top: Column, bottom: Column) {
