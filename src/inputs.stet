@@ -36,6 +36,8 @@ pub fn site(take heights: Grid, dams: [dam.Line], start: Position) -> Site {
 }
 
 pub fn plots(take grid: Grid, shape: Shape) -> List<Int> {
+  claim if (old grid).shape == shape { succeeds and result == (old grid).values } else { fails }
+
   if grid.shape != shape {
     fail Refusal {
       message: "the plots are {describe(grid.shape)}, but the heights are {describe(shape)}",
@@ -47,7 +49,45 @@ pub fn plots(take grid: Grid, shape: Shape) -> List<Int> {
 
 fn describe(shape: Shape) -> Text { "{shape.rows.with_noun("row", "rows")} of {shape.columns}" }
 
+// The raising has the user's levels, and every one of the user's roads.
+pub spec fn is_raising_of(
+  at: Site,
+  present: Int?,
+  proposed: Int,
+  access: [Position],
+  made: Raising,
+) -> Bool {
+  made.proposed == proposed
+    and made.present == (present else at.heights[at.start])
+    and are_entrances(at.shape, access, made.entrances)
+}
+
+spec fn are_entrances(shape: Shape, access: [Position], cells: [Cell]) -> Bool {
+  every cell: Cell {
+    cells.has(cell)
+      == (cell < shape.cell_count()
+        and if access.is_empty() {
+          shape.is_on_rim(cell)
+        } else {
+          access.has(shape.position(cell))
+        })
+  }
+}
+
+spec fn is_dry_road(at: Site, level: Int, position: Position) -> Bool {
+  at.shape.has(position) and not at.floods(at.shape.cell_at(position), level)
+}
+
 pub fn raising(flood: Flood, present: Int?, proposed: Int, access: [Position]) -> Raising {
+  spec empty_level = flood.site.heights[flood.site.start]
+  claim succeeds
+    == (empty_level < (present else proposed) <= proposed
+      and every position in access { is_dry_road(flood.site, present else empty_level, position) })
+  claim if succeeds { is_raising_of(flood.site, present, proposed, access, result) }
+  claim if succeeds and present is none {
+    every cell: Cell { not flood.site.floods(cell, result.present) }
+  }
+
   check_start_is_wet(flood.site, "--level", proposed)
   if present is some(level) {
     check_start_is_wet(flood.site, "--present", level)
@@ -72,6 +112,9 @@ fn check_start_is_wet(at: Site, option: Str, level: Int) {
 }
 
 fn entrances(flood: Flood, present: Int, access: [Position]) -> List<Cell> {
+  claim succeeds == every position in access { is_dry_road(flood.site, present, position) }
+  claim if succeeds { are_entrances(flood.site.shape, access, result) }
+
   if access.is_empty() { return flood.site.shape.rim() }
   access.map(position => {
     cell = locate(flood.site.shape, "--access", position)

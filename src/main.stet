@@ -58,6 +58,12 @@ fn read_grid(file: cli.File) -> Grid {
 }
 
 fn read_flood(heights: cli.File, options: Options) -> Flood {
+  claim if succeeds {
+    any read_grid(file) returned grid {
+      file == heights and inputs.is_site_of(grid, options.dams, options.start, result.site)
+    }
+  }
+
   Flood(inputs.site(read_grid(heights), options.dams, options.start))
 }
 
@@ -76,6 +82,16 @@ fn run(options: Options, add: fn([u8]) fails io.Error) -> u8 {
 }
 
 fn run_report(flood: Flood, plots: [Int], report: Report, add: fn([u8]) fails io.Error) -> u8 {
+  claim before land.fates(_, used) {
+    inputs.is_raising_of(flood.site, report.present, report.level, report.access, used)
+  }
+
+  // A level that escapes gets no plot areas.
+  claim before land_report.write_plots(_, _, _, _) { not flood.site.escapes(report.level) }
+  claim if succeeds {
+    result == if flood.site.escapes(report.level) { exit_escapes } else { 0 }
+  }
+
   raising = inputs.raising(flood, report.present, report.level, report.access)
   area = report.cell_area
   water_report.write_summary(flood, raising, area, add)
@@ -96,6 +112,14 @@ fn run_report(flood: Flood, plots: [Int], report: Report, add: fn([u8]) fails io
 
 // This draws a level that escapes too, since the map is how a user finds a leak round the dam.
 fn run_map(flood: Flood, drawing: Drawing, add: fn([u8]) fails io.Error) -> u8 {
+  claim before land.fates(_, used) {
+    inputs.is_raising_of(flood.site, drawing.present, drawing.level, drawing.access, used)
+  }
+
+  claim if succeeds {
+    result == if flood.site.escapes(drawing.level) { exit_escapes } else { 0 }
+  }
+
   raising = inputs.raising(flood, drawing.present, drawing.level, drawing.access)
   maps.write_fates(flood, land.fates(flood, raising), add)
   if not flood.escapes(raising.proposed) { return 0 }
