@@ -2,6 +2,7 @@
 import ./grid { Cell, Shape }
 import ./land { Fate }
 import ./regions
+import ./routes
 
 // Numbers of cells.
 pub data Account {
@@ -66,18 +67,113 @@ fn Account.add(edit self, fate: Fate) {
 // One unbroken piece of newly cut off land.
 pub data Piece { first_cell: Cell, cells_by_plot: Map<Int, Int> }
 
+spec fn newly_cut_off_ground(fates: [Fate]) -> [Bool] {
+  opaque
+
+  claim result.size == fates.size
+  claim every cell, is_cut_off in result { is_cut_off == (fates[cell] == :newly_cut_off) }
+
+  fates.map(fate => fate == :newly_cut_off)
+}
+
+// A piece is all that can be reached from its first cell, over newly cut off land.
+spec fn is_in_piece(shape: Shape, fates: [Fate], first_cell: Cell, cell: Cell) -> Bool {
+  routes.has_route(shape, newly_cut_off_ground(fates), first_cell, cell)
+}
+
+spec fn is_piece(shape: Shape, plots: [Int], fates: [Fate], piece: Piece) -> Bool {
+  first = piece.first_cell
+  is_in_piece(shape, fates, first, first)
+    and (every cell in 0..first { not is_in_piece(shape, fates, first, cell) })
+    and every plot: Int {
+      piece.cells_of(plot) == range_list(0, plots.size)
+        .count(cell => plots[cell] == plot and is_in_piece(shape, fates, first, cell))
+    }
+}
+
+spec fn Piece.cells_of(self, plot: Int) -> Int { @cells_by_plot.get(plot) else 0 }
+
 // The pieces are in reading order.
 pub fn cut_off_pieces(shape: Shape, plots: [Int], fates: [Fate]) -> List<Piece> {
+  require plots.size == fates.size
+  claim every piece in result { is_piece(shape, plots, fates, piece) }
+  claim every i in 1..result.size { result[i - 1].first_cell < result[i].first_cell }
+
+  // The pieces add up to each plot's account, so no land is left out, counted twice or added.
+  claim every plot: Int {
+    result.sum(piece => piece.cells_of(plot)) == cells_with(plots, fates, plot, :newly_cut_off)
+  }
+
   var is_unlisted = fates.map(fate => fate == :newly_cut_off), pieces = List<Piece>()
   for first_cell in 0..fates.size {
-    if not is_unlisted[first_cell] { continue }
-    var cells_by_plot = Map<Int, Int>()
-    for cell in regions.remove_region(shape, edit is_unlisted, [first_cell]) {
-      cells_by_plot.increment(plots[cell])
+    invariant regions.is_remainder(shape, newly_cut_off_ground(fates), is_unlisted)
+    invariant every cell in 0..first_cell { not is_unlisted[cell] }
+    invariant every piece in pieces {
+      piece.first_cell < first_cell and is_piece(shape, plots, fates, piece)
     }
 
-    pieces.push(Piece { first_cell, cells_by_plot })
+    invariant every i in 1..pieces.size { pieces[i - 1].first_cell < pieces[i].first_cell }
+    invariant every plot: Int {
+      pieces.sum(piece => piece.cells_of(plot)) + marked_cells(plots, is_unlisted, plot)
+        == cells_with(plots, fates, plot, :newly_cut_off)
+    }
+
+    if is_unlisted[first_cell] {
+      pieces.push(remove_piece(shape, plots, proof_only(fates), edit is_unlisted, first_cell))
+    }
   }
 
   pieces
+}
+
+fn remove_piece(
+  shape: Shape,
+  plots: [Int],
+  fates: ProofOnly<[Fate]>,
+  edit is_unlisted: List<Bool>,
+  first_cell: Cell,
+) -> Piece {
+  proved require plots.size == fates.size
+    and regions.is_remainder(shape, newly_cut_off_ground(fates), is_unlisted)
+  proved require first_cell < is_unlisted.size
+    and is_unlisted[first_cell]
+    and every cell in 0..first_cell { not is_unlisted[cell] }
+  claim result.first_cell == first_cell and is_piece(shape, plots, fates, result)
+  claim regions.is_remainder(shape, newly_cut_off_ground(fates), is_unlisted)
+  claim every cell in 0..=first_cell { not is_unlisted[cell] }
+  claim every plot: Int {
+    result.cells_of(plot) + marked_cells(plots, is_unlisted, plot)
+      == marked_cells(plots, old is_unlisted, plot)
+  }
+
+  cells = regions.remove_region(shape, edit is_unlisted, [first_cell])
+  proof regions.removes_whole_region(
+    shape,
+    newly_cut_off_ground(fates),
+    old is_unlisted,
+    is_unlisted,
+    first_cell,
+  )
+  proof routes.start_route(shape, newly_cut_off_ground(fates), first_cell)
+  var cells_by_plot = Map<Int, Int>()
+  for at, cell in cells {
+    invariant every plot: Int {
+      (cells_by_plot.get(plot) else 0) == cells[..at].sum(done => Int(plots.get(done) == plot))
+    }
+
+    cells_by_plot.increment(plots[cell])
+  }
+
+  prove every plot: Int {
+    (cells_by_plot.get(plot) else 0) == range_list(0, plots.size)
+      .count(cell => plots[cell] == plot and is_in_piece(shape, fates, first_cell, cell))
+  } by {
+    regions.sum_over_cells(cells, plots.size, done => Int(plots.get(done) == plot))
+  }
+
+  Piece { first_cell, cells_by_plot }
+}
+
+spec fn marked_cells(plots: [Int], is_marked: [Bool], plot: Int) -> Int {
+  range_list(0, plots.size).count(cell => plots[cell] == plot and is_marked.get(cell) == true)
 }

@@ -15,6 +15,12 @@ pub fn remove_region(shape: Shape, edit is_open: List<Bool>, seeds: [Cell]) -> L
     is_open[cell] == (was_open and not is_joined(shape, old is_open, seeds, cell))
   }
 
+  claim every cell: Cell {
+    result.has(cell) == is_joined(shape, old is_open, seeds, cell)
+  }
+
+  claim result.all_distinct(cell => cell)
+
   var region = List<Cell>()
   for seed in seeds {
     invariant is_removed(shape, old is_open, is_open, seeds, region)
@@ -53,6 +59,71 @@ pub fn remove_region(shape: Shape, edit is_open: List<Bool>, seeds: [Cell]) -> L
   region
 }
 
+// What's left of some ground once whole regions have been removed from it.
+pub spec fn is_remainder(shape: Shape, ground: [Bool], left: [Bool]) -> Bool {
+  routes.is_closed(shape, ground, left) and every cell, is_left in left {
+    if is_left { ground[cell] }
+  }
+}
+
+// A region that's removed from a remainder is a whole region of the ground, so it doesn't matter
+// which were removed before it.
+pub proof fn removes_whole_region(
+  shape: Shape,
+  ground: [Bool],
+  before: [Bool],
+  after: [Bool],
+  seed: Cell,
+) {
+  require is_remainder(shape, ground, before) and after.size == before.size and seed < before.size
+  require every cell, was_left in before {
+    after[cell] == (was_left and not is_joined(shape, before, [seed], cell))
+  }
+
+  claim is_remainder(shape, ground, after)
+  claim every cell: Cell {
+    is_joined(shape, before, [seed], cell)
+      == (before[seed] and routes.has_route(shape, ground, seed, cell))
+  }
+
+  prove every cell: Cell {
+    routes.has_route(shape, before, seed, cell)
+      == (before[seed] and routes.has_route(shape, ground, seed, cell))
+  } by {
+    if routes.has_route(shape, before, seed, cell) {
+      routes.opening_keeps_route(shape, before, ground, seed, cell)
+    } else if before[seed] and routes.has_route(shape, ground, seed, cell) {
+      routes.route_stays_open(shape, ground, before, seed, cell)
+    }
+  }
+
+  prove every a in 0..after.size {
+    every b in 0..after.size {
+      if after[a] and ground[b] and shape.share_edge(a, b) { after[b] }
+    }
+  } by {
+    if routes.has_route(shape, before, seed, b) { routes.extend_route(shape, before, seed, b, a) }
+  }
+}
+
+// Adding something up over a list of cells is the same as picking those cells out of the grid.
+pub proof fn sum_over_cells(cells: [Cell], count: Size, amount: fn(Cell) -> Int) {
+  require cells.all_distinct(cell => cell) and every cell in cells { cell < count }
+  claim cells.sum(amount)
+    == range_list(0, count).sum(cell => if cells.has(cell) { amount(cell) } else { 0 })
+
+  if cells.last() is some(last) {
+    rest = cells[..cells.size - 1]
+    sum_over_cells(rest, count, amount)
+    sum_differs_at(
+      range_list(0, count),
+      last,
+      cell => if cells.has(cell) { amount(cell) } else { 0 },
+      cell => if rest.has(cell) { amount(cell) } else { 0 },
+    )
+  }
+}
+
 // The region lists the cells that have been closed, and all of them are joined to a seed.
 spec fn is_removed(
   shape: Shape,
@@ -62,6 +133,7 @@ spec fn is_removed(
   region: [Cell],
 ) -> Bool {
   is_open.size == was_open.size
+    and region.all_distinct(cell => cell)
     and (every cell in region {
       cell < is_open.size and not is_open[cell] and is_joined(shape, was_open, seeds, cell)
     })

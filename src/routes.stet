@@ -71,3 +71,16 @@ pub proof fn route_stays_inside(
   require is_closed(shape, is_open, region) and has_route(shape, is_open, from, to) and region[from]
   claim region[to]
 }
+
+// A route that starts in a closed region needs no other cells.
+pub proof fn route_stays_open(shape: Shape, is_open: [Bool], region: [Bool], from: Cell, to: Cell) {
+  require is_closed(shape, is_open, region) and has_route(shape, is_open, from, to) and region[from]
+  claim has_route(shape, region, from, to)
+
+  prove every route: Route {
+    if is_route(shape, is_open, from, to, route) { has_route(shape, region, from, to) }
+  } by {
+    prove every i in 0..route.cells.size { region[route.cells[i]] }
+    prove is_route(shape, region, from, to, route)
+  }
+}
