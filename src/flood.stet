@@ -19,6 +19,8 @@ pub type Flood {
   claim every cell in 0..@join_levels.size { is_reached(@site, @join_levels, cell) }
   claim every cell in 0..@join_levels.size { has_spread(@site, @join_levels, cell) }
   claim @join_levels[@site.start] == @site.heights[@site.start]
+  claim are_spills(@site, @join_levels, @spills)
+  claim every cell in 0..@join_levels.size { is_spilled_into(@site, @join_levels, @spills, cell) }
 
 // This is the priority flood. The shore holds the cells that have joined but whose neighbors
 // haven't been tried, and the water always goes on from the lowest, so a cell's first level is its
@@ -38,6 +40,8 @@ pub fn Flood.new(take site: Site) -> Flood {
       is_tracked(site, join_levels, shore.items(), other)
     }
 
+    invariant has_spilled(site, join_levels, spills, water)
+
     spec water = level
     sides = site.shape.neighbors(cell)
     for at, side in sides {
@@ -46,6 +50,7 @@ pub fn Flood.new(take site: Site) -> Flood {
         other == cell or is_tracked(site, join_levels, shore.items(), other)
       }
 
+      invariant has_spilled(site, join_levels, spills, level)
       invariant every i in 0..at {
         if sides[i] is some(done) { site.is_dam[done] or join_levels[done] is not none }
       }
@@ -54,6 +59,7 @@ pub fn Flood.new(take site: Site) -> Flood {
       if site.is_dam[next] or join_levels[next] is not none { continue }
       next_level = max(level, site.heights[next])
       proof water_crosses_edge(site, cell, level, next)
+      proof water_runs_down(site, join_levels, spills, cell, level, next)
       join_levels[next] = next_level
       shore.push((next_level, next), (a, b) => a < b)
       if site.heights[next] < level and site.heights[cell] == level {
@@ -154,6 +160,62 @@ spec fn is_rising(site: Site, join_levels: [Int?], shore: [(Int, Cell)], water: 
     and (every cell in 0..join_levels.size {
       if join_levels[cell] is some(level) { level <= max(water, site.heights[cell]) }
     })
+}
+
+pub spec fn are_spills(site: Site, join_levels: [Int?], spills: [Spill]) -> Bool {
+  (every spill in spills {
+    site.shape.share_edge(spill.pass, spill.into)
+      and join_levels[spill.pass] == site.heights[spill.pass]
+      and join_levels[spill.into] == site.heights[spill.pass]
+      and site.heights[spill.into] < site.heights[spill.pass]
+  })
+    and every j in 0..spills.size {
+      every i in 0..j { site.heights[spills[i].pass] <= site.heights[spills[j].pass] }
+    }
+}
+
+// Water that runs down from the spill gets to the cell without rising to this level again.
+pub spec fn feeds(site: Site, spill: Spill, cell: Cell, level: Int) -> Bool {
+  site.heights.get(spill.pass) == level
+    and routes.has_route(site.shape, site.low_ground(level), spill.into, cell)
+}
+
+// A cell that's lower than its join level gets its water from a spill at that level.
+pub spec fn is_spilled_into(site: Site, join_levels: [Int?], spills: [Spill], cell: Cell) -> Bool {
+  level = join_levels[cell] else return true
+  site.heights[cell] >= level or any spill in spills { feeds(site, spill, cell, level) }
+}
+
+// What holds of the spills while the water stands at a level.
+spec fn has_spilled(site: Site, join_levels: [Int?], spills: [Spill], water: Int) -> Bool {
+  are_spills(site, join_levels, spills)
+    and (every spill in spills { site.heights[spill.pass] <= water })
+    and (every cell in 0..join_levels.size { is_spilled_into(site, join_levels, spills, cell) })
+}
+
+proof fn water_runs_down(
+  site: Site,
+  join_levels: [Int?],
+  spills: [Spill],
+  cell: Cell,
+  level: Int,
+  next: Cell,
+) {
+  require join_levels.size == site.heights.size
+    and site.shape.share_edge(cell, next)
+    and not site.is_dam[next]
+  require join_levels[cell] == level and is_spilled_into(site, join_levels, spills, cell)
+  claim if site.heights[next] < level {
+    routes.has_route(site.shape, site.low_ground(level), next, next)
+      and (site.heights[cell] >= level or any spill in spills { feeds(site, spill, next, level) })
+  }
+
+  if site.heights[next] < level {
+    routes.start_route(site.shape, site.low_ground(level), next)
+    if spills.first_where(spill => feeds(site, spill, cell, level)) is some(spill) {
+      routes.extend_route(site.shape, site.low_ground(level), spill.into, cell, next)
+    }
+  }
 }
 
 proof fn water_crosses_edge(site: Site, cell: Cell, level: Int, next: Cell) {
