@@ -84,3 +84,43 @@ pub proof fn route_stays_open(shape: Shape, is_open: [Bool], region: [Bool], fro
     prove is_route(shape, region, from, to, route)
   }
 }
+
+// Cells that a route joins are in one region, so they have routes to the same cells.
+pub proof fn route_joins_regions(shape: Shape, is_open: [Bool], a: Cell, b: Cell, cell: Cell) {
+  require has_route(shape, is_open, a, b)
+  claim has_route(shape, is_open, a, cell) == has_route(shape, is_open, b, cell)
+
+  route_reverses(shape, is_open, a, b)
+  if has_route(shape, is_open, a, cell) {
+    routes_chain(shape, is_open, b, a, cell)
+  } else if has_route(shape, is_open, b, cell) {
+    routes_chain(shape, is_open, a, b, cell)
+  }
+}
+
+pub proof fn route_reverses(shape: Shape, is_open: [Bool], from: Cell, to: Cell) {
+  require has_route(shape, is_open, from, to)
+  claim has_route(shape, is_open, to, from)
+
+  prove every route: Route {
+    if is_route(shape, is_open, from, to, route) { has_route(shape, is_open, to, from) }
+  } by {
+    prove is_route(shape, is_open, to, from, Route { cells: route.cells.reversed() })
+  }
+}
+
+proof fn routes_chain(shape: Shape, is_open: [Bool], from: Cell, by_way_of: Cell, to: Cell) {
+  require has_route(shape, is_open, from, by_way_of) and has_route(shape, is_open, by_way_of, to)
+  claim has_route(shape, is_open, from, to)
+
+  prove every first: Route {
+    every second: Route {
+      if is_route(shape, is_open, from, by_way_of, first)
+          and is_route(shape, is_open, by_way_of, to, second) {
+        has_route(shape, is_open, from, to)
+      }
+    }
+  } by {
+    prove is_route(shape, is_open, from, to, Route { cells: first.cells + second.cells[1..] })
+  }
+}
