@@ -27,6 +27,7 @@ pub type Flood {
 // final one.
 pub fn Flood.new(take site: Site) -> Flood {
   claim result.site == old site
+  claim terminates
 
   var join_levels: List<Int?> = List.filled(site.heights.size, none)
   var spills = List<Spill>(), shore = Heap<(Int, Cell)>()
@@ -35,6 +36,7 @@ pub fn Flood.new(take site: Site) -> Flood {
   spec var water = site.heights[site.start]
   proof routes.start_route(site.shape, site.low_ground(water + 1), site.start)
   while shore.pop((a, b) => a < b) is some((level, cell)) {
+    decreases shore.items().size + join_levels.count(join => join is none)
     invariant is_rising(site, join_levels, shore.items(), water)
     invariant every other in 0..join_levels.size {
       is_tracked(site, join_levels, shore.items(), other)
@@ -86,6 +88,17 @@ pub fn Flood.outlet(self) -> Outlet? {
     @site.escapes(level) == (result is some(outlet) and outlet.level < level)
   }
 
+  // Water really leaves at the cell that's named, and at no lower one.
+  claim if result is some(outlet) {
+    @site.shape.is_on_rim(outlet.cell)
+      and @site.floods(outlet.cell, outlet.level + 1)
+      and every cell in 0..@join_levels.size {
+        if @site.shape.is_on_rim(cell) and @join_levels[cell] == outlet.level {
+          @site.heights[outlet.cell] <= @site.heights[cell]
+        }
+      }
+  }
+
   var found: Outlet? = none
   for cell, join_level in @join_levels {
     invariant if found is some(outlet) {
@@ -96,7 +109,8 @@ pub fn Flood.outlet(self) -> Outlet? {
 
     invariant every done in 0..cell {
       if @site.shape.is_on_rim(done) and @join_levels[done] is some(join) {
-        found is some(outlet) and outlet.level <= join
+        found is some(outlet)
+          and (outlet.level, @site.heights[outlet.cell]) <= (join, @site.heights[done])
       }
     }
 

@@ -44,6 +44,27 @@ pub spec fn is_fate(site: Site, raising: Raising, cell: Cell, fate: Fate) -> Boo
     and (fate == :already_cut_off) == (not is_flooded and not had_access)
 }
 
+// So land that's shown as already cut off really has no access after the raising either.
+pub proof fn raising_gives_no_access(site: Site, raising: Raising, cell: Cell) {
+  require has_access(site, raising.entrances, cell, raising.proposed)
+  claim has_access(site, raising.entrances, cell, raising.present)
+
+  was_dry = dry_ground(site, raising.present)
+  is_dry = dry_ground(site, raising.proposed)
+  prove every other in 0..is_dry.size {
+    if is_dry[other] { was_dry[other] }
+  } by {
+    if not was_dry[other] {
+      raising_dries_nothing(site, other, raising.present, raising.proposed)
+    }
+  }
+
+  if raising.entrances.first_where(from => routes.has_route(site.shape, is_dry, from, cell))
+      is some(from) {
+    routes.opening_keeps_route(site.shape, is_dry, was_dry, from, cell)
+  }
+}
+
 pub fn fates(flood: Flood, raising: Raising) -> List<Fate> {
   claim result.size == flood.site.heights.size
   claim every cell, fate in result { is_fate(flood.site, raising, cell, fate) }

@@ -48,6 +48,12 @@ pub fn accounts(plots: [Int], fates: [Fate]) -> Map<Int, Account> {
 }
 
 pub fn grand_total(fates: [Fate]) -> Account {
+  claim result.total == fates.size and result.flooded + result.dry == result.total
+  claim result.flooded == result.newly_flooded + fates.count_of(:already_flooded)
+  claim result.newly_flooded == fates.count_of(:newly_flooded)
+  claim result.newly_cut_off == fates.count_of(:newly_cut_off)
+  claim result.already_cut_off == fates.count_of(:already_cut_off)
+
   var account = Account {}
   for fate in fates { account.add(fate) }
   account

@@ -20,6 +20,7 @@ pub fn remove_region(shape: Shape, edit is_open: List<Bool>, seeds: [Cell]) -> L
   }
 
   claim result.all_distinct(cell => cell)
+  claim terminates
 
   var region = List<Cell>()
   for seed in seeds {
@@ -33,6 +34,7 @@ pub fn remove_region(shape: Shape, edit is_open: List<Bool>, seeds: [Cell]) -> L
 
   var visited: Size = 0
   while visited < region.size {
+    decreases region.size - visited + is_open.count(each => each)
     invariant is_removed(shape, old is_open, is_open, seeds, region) and visited <= region.size
     invariant every i in 0..visited { is_shut_in(shape, is_open, region[i]) }
 
