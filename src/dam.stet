@@ -94,9 +94,7 @@ pub fn footprint(shape: Shape, lines: [Line]) -> List<Bool> {
   claim is_footprint(shape, lines, result)
 
   var is_dam = List.filled(shape.cell_count(), false)
-  for laid, line in lines {
-    invariant is_footprint(shape, lines[..laid], is_dam)
-
+  for line in lines {
     spec before = is_dam
     var from = line.points[0]
     for at, to in line.points {
@@ -119,13 +117,7 @@ fn mark(shape: Shape, edit is_dam: [Bool], positions: [Position]) {
     is_dam[cell] == (was_marked or positions.has(shape.position(cell)))
   }
 
-  for at, position in positions {
-    invariant every cell, was_marked in old is_dam {
-      is_dam[cell] == (was_marked or positions[..at].has(shape.position(cell)))
-    }
-
-    is_dam[shape.cell_at(position)] = true
-  }
+  for position in positions { is_dam[shape.cell_at(position)] = true }
 }
 
 // The cells nearest to a straight line. It's enough that each touches the next at a corner, since
@@ -187,12 +179,8 @@ proof fn steps_make_the_stretch(from: Position, to: Position, steps: Int, cells:
     row = cell.row - from.row
     column = cell.column - from.column
     step = if down.abs() >= across.abs() { row.abs() } else { column.abs() }
-    prove 0 <= step <= steps
     step_is_nearest(down, across, step, steps, row, column)
     step_is_nearest(across, down, step, steps, column, row)
-    share_is_unique(down, step, steps, row, cells[step].row - from.row)
-    share_is_unique(across, step, steps, column, cells[step].column - from.column)
-    prove cells[step] == cell
   }
 }
 
@@ -202,11 +190,6 @@ proof fn step_is_nearest(run: Int, rise: Int, step: Int, steps: Int, x: Int, y: 
     (is_share(run, step, steps, x) and is_share(rise, step, steps, y))
       == (is_nearest(run, rise, x, y) and x.abs() == step)
   }
-}
-
-proof fn share_is_unique(distance: Int, step: Int, steps: Int, a: Int, b: Int) {
-  require steps >= 1
-  claim if is_share(distance, step, steps, a) and is_share(distance, step, steps, b) { a == b }
 }
 
 proof fn stretch_has_no_gap(from: Position, to: Position, a: Position, b: Position) {

@@ -238,8 +238,9 @@ proof fn water_crosses_edge(site: Site, cell: Cell, level: Int, next: Cell) {
     and not site.is_dam[next]
   claim site.floods(next, max(level, site.heights[next]) + 1)
 
-  // The route to the cell is still there at the higher level, and one more step ends it at next.
   higher = max(level, site.heights[next]) + 1
+
+  // The route to the cell is still there at the higher level, and one more step ends it at next.
   raising_dries_nothing(site, cell, level + 1, higher)
   routes.extend_route(site.shape, site.low_ground(higher), site.start, cell, next)
 }

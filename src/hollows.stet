@@ -102,9 +102,6 @@ pub fn joined_by(flood: Flood, level: Int) -> List<Hollow> {
   var hollows = List<Hollow>()
   for at, spill in flood.spills {
     invariant is_listing(flood, is_unlisted, hollows)
-    invariant every hollow in hollows { belongs_in_list(site, level, hollow) }
-
-    invariant are_in_order(hollows)
     invariant every hollow in hollows {
       every i in at..flood.spills.size { hollow.join_level <= heights[flood.spills[i].pass] }
     }
@@ -153,8 +150,6 @@ fn remove_hollow(
     is_unlisted,
     spill.into,
   )
-  proof routes.start_route(site.shape, sunken_ground(flood), spill.into)
-  prove cells.has(spill.into)
   bottom = cells.min_by(cell => (heights[cell], cell)) else panic("the spill runs into a cell")
   storage: Storage = if escapes {
     :escapes

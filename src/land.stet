@@ -59,6 +59,7 @@ pub proof fn raising_gives_no_access(site: Site, raising: Raising, cell: Cell) {
     }
   }
 
+  // The path that is dry now was dry before.
   if raising.entrances.first_where(from => routes.has_route(site.shape, is_dry, from, cell))
       is some(from) {
     routes.opening_keeps_route(site.shape, is_dry, was_dry, from, cell)

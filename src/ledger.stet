@@ -112,13 +112,10 @@ pub fn cut_off_pieces(shape: Shape, plots: [Int], fates: [Fate]) -> List<Piece> 
 
   var is_unlisted = fates.map(fate => fate == :newly_cut_off), pieces = List<Piece>()
   for first_cell in 0..fates.size {
-    invariant regions.is_remainder(shape, newly_cut_off_ground(fates), is_unlisted)
-    invariant every cell in 0..first_cell { not is_unlisted[cell] }
     invariant every piece in pieces {
       piece.first_cell < first_cell and is_piece(shape, plots, fates, piece)
     }
 
-    invariant every i in 1..pieces.size { pieces[i - 1].first_cell < pieces[i].first_cell }
     invariant every plot: Int {
       pieces.sum(piece => piece.cells_of(plot)) + marked_cells(plots, is_unlisted, plot)
         == cells_with(plots, fates, plot, :newly_cut_off)

@@ -92,6 +92,8 @@ pub proof fn removes_whole_region(
     routes.has_route(shape, before, seed, cell)
       == (before[seed] and routes.has_route(shape, ground, seed, cell))
   } by {
+    // A route in the remainder is one in the ground, and one in the ground can't leave the
+    // remainder.
     if routes.has_route(shape, before, seed, cell) {
       routes.opening_keeps_route(shape, before, ground, seed, cell)
     } else if before[seed] and routes.has_route(shape, ground, seed, cell) {

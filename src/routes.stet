@@ -81,7 +81,6 @@ pub proof fn route_stays_open(shape: Shape, is_open: [Bool], region: [Bool], fro
     if is_route(shape, is_open, from, to, route) { has_route(shape, region, from, to) }
   } by {
     prove every i in 0..route.cells.size { region[route.cells[i]] }
-    prove is_route(shape, region, from, to, route)
   }
 }
 
@@ -91,6 +90,8 @@ pub proof fn route_joins_regions(shape: Shape, is_open: [Bool], a: Cell, b: Cell
   claim has_route(shape, is_open, a, cell) == has_route(shape, is_open, b, cell)
 
   route_reverses(shape, is_open, a, b)
+
+  // Each of the two gets to the cell by way of the other.
   if has_route(shape, is_open, a, cell) {
     routes_chain(shape, is_open, b, a, cell)
   } else if has_route(shape, is_open, b, cell) {

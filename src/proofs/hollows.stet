@@ -49,7 +49,8 @@ proof fn sunken_cells_join_together(flood: Flood, from: Cell, level: Int, cell: 
   }
 
   prove routes.is_closed(site.shape, site.low_ground(level), together)
-  prove routes.is_closed(site.shape, sunken_ground(flood), together)
+
+  // A route of either kind stays among those cells, so it's a route of the other kind too.
   if routes.has_route(site.shape, sunken_ground(flood), from, cell) {
     routes.route_stays_open(site.shape, sunken_ground(flood), together, from, cell)
     routes.opening_keeps_route(site.shape, together, site.low_ground(level), from, cell)
@@ -91,7 +92,6 @@ proof fn region_is_hollow(flood: Flood, spill: Spill, cells: [Cell], hollow: Hol
   }
 
   routes.start_route(site.shape, sunken_ground(flood), spill.into)
-  prove hollow.has(site, spill.into)
 }
 
 proof fn cells_measure_hollow(site: Site, cells: [Cell], hollow: Hollow) {
@@ -129,9 +129,7 @@ proof fn none_is_left_out(flood: Flood, is_unlisted: [Bool], hollows: [Hollow], 
       }
     }
   } by {
-    join_level_decides(flood, cell, join_level)
     join_level_decides(flood, cell, join_level + 1)
-    prove flood.join_levels[cell] == join_level
     if flood.spills.first_where(spill => feeds(site, spill, cell, join_level)) is some(spill) {
       sunken_cells_join_together(flood, spill.into, join_level, cell)
       routes.route_reverses(site.shape, sunken_ground(flood), spill.into, cell)
@@ -140,7 +138,6 @@ proof fn none_is_left_out(flood: Flood, is_unlisted: [Bool], hollows: [Hollow], 
       }
     }
 
-    prove not is_unlisted[cell]
     if hollows.first_where(hollow => hollow.has(site, cell)) is some(hollow) {
       join_level_decides(flood, cell, hollow.join_level)
       join_level_decides(flood, cell, hollow.join_level + 1)
