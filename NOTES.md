@@ -16,19 +16,22 @@ SPEC.md is silent on these, and each can change who is paid. Each is followed by
 3. A level at which water would escape the surveyed grid is flagged, and given no volume.
 4. Each plot's flooded and dry cells add up to its total, and no cell is counted for another plot.
 5. Land is newly cut off when, and only when, it stays dry, had access before the raising, and has none after it.
-6. Raising the water never dries a cell or lowers the storage.
+6. Raising the water never dries a cell, lowers the storage or gives land access.
+7. The dam stands on just the cells of the lines given, and water can't cross those lines.
+8. Each hollow is listed once, at the level above which it joins.
+9. The pieces of cut off land add up to each plot's newly cut off area, and the map agrees with the report.
 
 ## Other rules
 - No number means "no data". A height of -9999 is a deep hole, and plot 0 or plot -9999 is listed like any other.
 - Heights, levels and plot numbers have to fit in 64 bits. A cell's area has at most 9 decimal places, and figures are printed with as many places as it has.
 - A blank line is refused, unless it's at the end of a grid file.
 - `--level` and `--present` have to be above the starting cell, and `--present` can't be above `--level`. They may be equal.
-- The start can't be on the dam, and an `--access` cell can't be under water at the present level. One that the raising floods gives no more access.
+- The start, the dam's points and the `--access` cells have to be inside the grid. The start can't be on the dam, and an `--access` cell can't be under water at the present level. One that the raising floods gives no more access.
 - A slanting dam takes the nearest cell in each row or column. A tie goes to the higher number, whichever end is given first.
 - Dry land that had no access before the raising is shown as already cut off, and never as newly cut off.
 - A hollow is ground, joined through edges, that's lower than the level at which it joins. That includes ground beside the starting cell and below it. Of equal passes, the one that the flood reaches first is named, and of equal bottoms, the first in reading order.
 - Among cells that join at the same level, the flood always goes on to the first in reading order that's beside it. Hollows that join at the same level are listed as it reaches their passes, and those behind one pass go above, left, right, below.
 - Hollows are listed up to the proposed level. Those that join just as water escapes are flagged and get no figures, and later ones aren't listed.
-- Of the rim cells that flood first, the lowest is named as the place where water escapes.
+- Of the rim cells that flood first, the lowest is named as the place where water escapes, and of equal ones, the first in reading order.
 - A piece of cut off land is named by its first cell in reading order.
 - `map` draws a level that escapes, so that the leak can be found, and warns that more land may flood.

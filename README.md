@@ -93,12 +93,31 @@ It exits with 0 when it's done, 1 if water escapes at the proposed level, 2 if t
 **Before you pay anyone by these figures,** read the open questions in NOTES.md.
 
 ## What's proved, and what's tested
-These are proved of the calculations, for every grid and level, given the cells that the dam stands on:
+The proofs begin once the files and options have been read, and end before anything is printed. They count in cells, and hold for every grid and level.
+
+**The inputs**
+- The dam stands on the cells nearest to the lines that you gave, and on no others. It has no gap at any angle: where a line runs between two cells that share an edge, one of them is on the dam.
+- The flood starts from your heights, dam and starting cell. `report` and `map` both decide what happens to the land from your levels and from every `--access` cell, or else from the whole rim.
+- A dam, start, level, road or grid of plots is refused exactly when it doesn't fit the site, by the rules in NOTES.md.
+
+**The water**
 - A cell floods exactly when a path leads to it from the start, through cell edges, over ground below the level and off the dam.
 - A level escapes exactly when a cell on the rim floods. Otherwise its area is the number of flooded cells, and its volume is the sum of their depths.
+- The cell that's named for an escape is on the rim, and is as low as any that floods first.
+- A `report` or `map` that finishes gives exit code 1 exactly when the proposed level escapes, and the table of plots is then left out.
 - Raising the water never dries a cell or lowers the volume.
-- A cell is newly cut off exactly when it stays dry, had a dry path from a point of access, and no longer has one.
-- Every plot has an account, which counts just its own cells, and its flooded and dry cells add up to its total.
-- A straight stretch of dam includes both its ends, and each of its cells touches the next.
+- Every hollow that joins below the proposed level, and no later than water starts to escape, is listed once, in order of level, and nothing else is. All of it is dry at its listed level and flooded just above. Its bottom is its lowest cell, and its area and volume are exact, or withheld if water escapes as it joins. Its pass is a cell beside it, at that height, which floods with it.
 
-These are only tested: reading the files and options, marking the dam on the grid and that water can't slip through it, the list of hollows, which rim cell is named for an escape, the pieces of cut off land, the `all` row, multiplying by the cell's area, and all that's printed. The printed storage and plot tables are compared with a slow model on generated terrain, and with a formula on four million cells. Indexes and overflow are checked at run time, so a bug there would stop the program.
+**The land**
+- A cell is newly cut off exactly when it stays dry, had a dry path from a point of access, and no longer has one. Raising the water never gives land access.
+- Every plot has an account, which counts just its own cells, and its flooded and dry cells add up to its total. The `all` row counts the whole grid in the same way.
+- Each piece is one whole stretch of newly cut off land, named by its first cell, with each plot's exact share. The pieces add up to each plot's `newly cut off`.
+
+**Only tested**
+- Reading the files and options, and the wording of refusals.
+- The ties: which of a hollow's equal passes is named, including that it's on the side that the water comes from, the order of hollows that join at one level, and which of equally low rim cells is named.
+- That the right figures are handed on to be printed, which levels `--step` lists, multiplying by the cell's area, and all the printing.
+
+On generated terrain, with several roads, every row that the three commands print is compared with a slow model. The built program is compared with formulas on two grids of four million cells, one of them with a quarter of a million hollows and as many islands.
+
+**Checked at run time:** indexes, overflow and the sizes of lists, so a bug there would stop the program. The proofs are about runs that don't stop that way. The flood and the search for joined cells are proved to end.
