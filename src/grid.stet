@@ -36,6 +36,11 @@ pub fn Shape.cell_at(self, position: Position) -> Cell {
 }
 
 pub fn Shape.position(self, cell: Cell) -> Position {
+  // Cells are numbered in reading order. The claims about the dam, the start and the roads rely on
+  // it.
+  claim 1 <= result.column <= @columns and cell == (result.row - 1) * @columns + result.column - 1
+  claim @has(result) == (cell < @cell_count())
+
   Position { row: cell / @columns + 1, column: cell % @columns + 1 }
 }
 
