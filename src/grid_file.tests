@@ -18,6 +18,10 @@ test "lines may end with a carriage return alone" {
   expect parse("1 2\r3 4\r") == parse("1 2\n3 4\n")
 }
 
+test "rows stay apart in a file that has two kinds of line end" {
+  expect parse("1 2\r3 4\n5 6\r7 8\n").shape == Shape { rows: 4, columns: 2 }
+}
+
 test "a file with no numbers is refused" { expect parse(each("", " \n\n")) fails :empty }
 
 test "a missing or fractional number is refused, and never guessed" {
