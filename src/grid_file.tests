@@ -14,6 +14,23 @@ test "a grid reads back as it was written" (values: Values, width: u8) {
   expect parse(rows.join(each("\n", "\r\n", "\r"))) == Grid { shape, values: written }
 }
 
+table LineEnd  | ending: Str {
+  unix         | "\n"
+  windows      | "\r\n"
+  mac          | "\r"
+  extra_return | "\r\r\n"  // A script that writes CR LF to a text file on Windows gets this.
+}
+
+type Rows = List<([Int; 2], LineEnd)> where it.size >= 1
+
+test "each line is one row, however it and the others end" (rows: Rows) {
+  gap = each(" ", "\t", ",")
+  text = rows.map(((cells, end)) => "{cells[0]}{gap}{cells[1]}{end.ending}").join("")
+  grid = parse(text)
+  expect grid.shape == Shape { rows: rows.size, columns: 2 }
+  for row, (cells, _) in rows { expect grid.values[2 * row..2 * row + 2] == cells }
+}
+
 test "lines may end with a carriage return alone" {
   expect parse("1 2\r3 4\r") == parse("1 2\n3 4\n")
 }
