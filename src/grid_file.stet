@@ -24,10 +24,8 @@ pub fn parse(contents: [u8]) -> Grid {
   text = (contents.strip_prefix(byte_order_mark) else contents).trim_end()
   if text.is_empty() { fail Problem.empty }
 
-  // Some spreadsheets end their lines with a carriage return alone.
-  line_end: u8 = if text.has('\n') { '\n' } else { '\r' }
   var values = List<Int>(), rows = 0, columns = 0
-  for line in text.split(line_end) {
+  for line in split_lines(text) {
     rows += 1
     cells = parse_row(line.trim(), rows)
     if rows == 1 { columns = cells.size }
@@ -36,6 +34,14 @@ pub fn parse(contents: [u8]) -> Grid {
   }
 
   Grid { shape: Shape { rows, columns }, values }
+}
+
+// Some spreadsheets end their lines with a carriage return alone. Those just before a line feed are
+// part of the same line end.
+fn split_lines(text: [u8]) -> List<[u8]> {
+  var lines = List<[u8]>()
+  for part in text.split('\n') { lines.append(part.trim_end().split('\r').list()) }
+  lines
 }
 
 fn parse_row(line: [u8], row: Int) -> List<Int> {
