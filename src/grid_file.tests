@@ -46,6 +46,10 @@ test "a missing or fractional number is refused, and never guessed" {
   expect parse("1 2 3\n{row}") fails :bad_number(Position { row: 2, column: 2 })
 }
 
+test "an empty cell between tabs is refused" {
+  expect parse("9\t9\t\t9\n9\t\t1\t9\n") fails :bad_number(Position { row: 1, column: 3 })
+}
+
 test "every row is as long as the first" {
   expect parse("1 2\n3 4\n5") fails :uneven(3, 1, 2)
   expect parse("1 2\n\n3 4") fails :uneven(2, 0, 2)
