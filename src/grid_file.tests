@@ -50,6 +50,25 @@ test "an empty cell between tabs is refused" {
   expect parse("9\t9\t\t9\n9\t\t1\t9\n") fails :bad_number(Position { row: 1, column: 3 })
 }
 
+type Sheet = List<[Int?; 3]> where 1 <= it.size <= 3
+
+test "empty cells never make a number move, vanish or appear" (sheet: Sheet) {
+  gap = each("\t", " \t ", ",", " , ")
+  lines = sheet.map(cells => cells.map(cell => cell.map(value => "{value}") else "").join(gap))
+  grid = parse(lines.join("\n")) catch _ {
+    expect sheet.any(cells => cells.has(none))
+    return
+  }
+
+  expect grid.shape.rows <= sheet.size and grid.shape.columns <= 3
+  for row, cells in sheet {
+    for column, written in cells {
+      at = Position { row: row + 1, column: column + 1 }
+      expect written == if grid.shape.has(at) { grid.values[grid.shape.cell_at(at)] } else { none }
+    }
+  }
+}
+
 test "every row is as long as the first" {
   expect parse("1 2\n3 4\n5") fails :uneven(3, 1, 2)
   expect parse("1 2\n\n3 4") fails :uneven(2, 0, 2)
