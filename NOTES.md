@@ -25,6 +25,7 @@ SPEC.md is silent on these, and each can change who is paid. Each is followed by
 - No number means "no data". A height of -9999 is a deep hole, and plot 0 or plot -9999 is listed like any other.
 - Heights, levels and plot numbers have to fit in 64 bits. A cell's area has at most 9 decimal places, and figures are printed with as many places as it has.
 - Each line of a grid file may end with LF, CR LF or CR. A blank line is refused, unless it's at the end of the file.
+- Each comma or tab ends a cell, and an empty cell is refused, so tabs can't be used to indent or pad a row. Tabs and spaces at the end of a row are ignored.
 - `--level` and `--present` have to be above the starting cell, and `--present` can't be above `--level`. They may be equal.
 - The start, the dam's points and the `--access` cells have to be inside the grid. The start can't be on the dam, and an `--access` cell can't be under water at the present level. One that the raising floods gives no more access.
 - A slanting dam takes the nearest cell in each row or column. A tie goes to the higher number, whichever end is given first.

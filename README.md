@@ -74,7 +74,7 @@ $ tmp/floodledger joins example/heights.txt --dam 3,9:7,9 --start 5,8
 ```
 
 ## Input
-The heights and the plot numbers are two text files of the same shape. Each line is a row of whole numbers, separated by spaces or by commas, with no headings. A cell is named as `ROW,COLUMN`, from `1,1` at the top left.
+The heights and the plot numbers are two text files of the same shape. Each line is a row of whole numbers, separated by spaces, tabs or commas, with no headings and no empty cells. A cell is named as `ROW,COLUMN`, from `1,1` at the top left.
 
 | Option | Meaning |
 |-|-|

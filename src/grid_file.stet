@@ -1,4 +1,4 @@
-// Reads a grid of whole numbers: a line for each row, with commas or else spaces between its cells.
+// Reads a grid of whole numbers: a line for each row, with commas, tabs or spaces between cells.
 import ./grid { Position, Shape }
 
 pub data Grid { shape: Shape, values: List<Int> } where values.size == shape.cell_count()
@@ -27,7 +27,7 @@ pub fn parse(contents: [u8]) -> Grid {
   var values = List<Int>(), rows = 0, columns = 0
   for line in split_lines(text) {
     rows += 1
-    cells = parse_row(line.trim(), rows)
+    cells = parse_row(line, rows)
     if rows == 1 { columns = cells.size }
     if cells.size != columns { fail Problem.uneven(rows, cells.size, columns) }
     values.extend(cells)
@@ -45,11 +45,23 @@ fn split_lines(text: [u8]) -> List<[u8]> {
 }
 
 fn parse_row(line: [u8], row: Int) -> List<Int> {
-  fields = if line.has(',') { line.split(',').list() } else { line.words().list() }
   var cells = List<Int>()
-  for at, field in fields {
+  for at, field in split_fields(line) {
     cells.push(field.trim().to_int() else fail Problem.bad_number(Position { row, column: at + 1 }))
   }
 
   cells
+}
+
+// Spaces may pad a row, but each comma or tab ends a field, even an empty one.
+fn split_fields(padded_line: [u8]) -> List<[u8]> {
+  line = padded_line.trim_end()
+  if line.has(',') { return line.split(',').list() }
+  if not line.has('\t') { return line.words().list() }
+  var fields = List<[u8]>()
+  for part in line.split('\t') {
+    if part.trim().is_empty() { fields.push(part) } else { fields.append(part.words().list()) }
+  }
+
+  fields
 }
