@@ -59,6 +59,14 @@ test "joins marks land that the dam shuts off" with scenarios {
   })
 }
 
+test "joins flags water that goes round a short dam" with scenarios {
+  with_tool(() => {
+    write_file("heights", heights.replace("17 11 19 19", "17 11 12 12"))
+    run = run_command("joins heights --dam 4,5:5,5 --start 4,4")
+    expect run.stderr.contains("Above level 12, water escapes the surveyed grid at 4,6.")
+  })
+}
+
 test "a bad site is refused" with scenarios {
   with_tool(() => {
     write_file("uneven", "1 2\n3")
