@@ -340,6 +340,26 @@ test "all that the three commands print is the model's" (seed: u32) with scenari
   })
 }
 
+test "each command flags the levels that escape" (seed: u32) with scenarios {
+  study = random_study(seed)
+  site = study.site
+  if not site.is_dam.has(true) { return }
+  notice = model.escape_notice(site)
+  with_tool(() => {
+    write_grid("heights", site.heights, site.shape.columns)
+    write_grid("plots", study.owners, site.shape.columns)
+    options = "{site_options(site)} {raising_options(study)}"
+    report = run_command("report heights plots {options}")
+    joins = run_command("joins heights {site_options(site)}")
+    for printed in [report.stdout, joins.stderr] {
+      expect printed.lines().first_where(line => line.contains("water escapes")) == notice
+    }
+
+    expect run_command("map heights {options}").stdout.contains("Water escapes at level")
+      == (model.stored(site, study.proposed) is none)
+  })
+}
+
 test "generated studies often have a second road that matters, and each kind of cut off land" {
   var with_second_road = 0, with_old_island = 0, with_new_island = 0
   for seed in 0..200 {

@@ -91,8 +91,8 @@ pub fn last_dry_levels(site: Site) -> List<Int?> {
   levels
 }
 
-pub fn summary(study: Study) -> List<Text> {
-  site = study.site
+// This is none if water escapes at no level.
+pub fn escape_notice(site: Site) -> Text? {
   var exits = List<(Int, Int, Int)>()
   for cell, join in last_dry_levels(site) {
     if join is some(level) and is_outermost(site, cell) {
@@ -100,15 +100,16 @@ pub fn summary(study: Study) -> List<Text> {
     }
   }
 
+  (level, _, cell) = try exits.sorted().first()
+  "Above level {level}, water escapes the surveyed grid at {name_of(site, cell)}."
+}
+
+pub fn summary(study: Study) -> List<Text> {
   [
     "Present level: {study.present.map(level => "{level}") else "none"}",
     "Proposed level: {study.proposed}",
     "Area of one cell: {study.cell_area}",
-    if exits.sorted().first() is some((level, _, cell)) {
-      "Above level {level}, water escapes the surveyed grid at {name_of(site, cell)}."
-    } else {
-      "The dam encloses the water, so it escapes at no level."
-    },
+    escape_notice(study.site) else "The dam encloses the water, so it escapes at no level.",
   ]
 }
 
