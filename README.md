@@ -59,7 +59,7 @@ $ tmp/floodledger map example/heights.txt --dam 3,9:7,9 --start 5,8 --present 10
 o already cut off   X newly cut off   . other dry land
 ```
 
-`joins` prints the level above which each cell floods. `#` is the dam, and `-` is land that it shuts off. Above the level at which water escapes, 109 here, these only count paths inside the grid.
+`joins` prints the level above which each cell floods. `#` is the dam, and `-` is land that it shuts off. The last two lines go to standard error, and are left out if the dam encloses the water.
 
 ```
 $ tmp/floodledger joins example/heights.txt --dam 3,9:7,9 --start 5,8
@@ -71,6 +71,8 @@ $ tmp/floodledger joins example/heights.txt --dam 3,9:7,9 --start 5,8
 110 107 105 107 107 104 102 103   # 110 110 110
 111 108 105 105 108 108 107 108   # 110 110 110
 112 111 110 110 110 111 111 112 111 110 110 110
+Above level 109, water escapes the surveyed grid at 4,1.
+Higher levels only count paths inside the grid.
 ```
 
 ## Input

@@ -74,10 +74,7 @@ fn run(options: Options, add: fn([u8]) fails io.Error) -> u8 {
       run_report(flood, inputs.plots(read_grid(plots), flood.site.shape), report, add)
     }
     :map(heights, drawing) => run_map(read_flood(heights, options), drawing, add)
-    :joins(heights) => {
-      maps.write_join_levels(read_flood(heights, options), add)
-      0
-    }
+    :joins(heights) => run_joins(read_flood(heights, options), add)
   }
 }
 
@@ -125,6 +122,17 @@ fn run_map(flood: Flood, drawing: Drawing, add: fn([u8]) fails io.Error) -> u8 {
   if not flood.escapes(raising.proposed) { return 0 }
   add("\nWater escapes at level {raising.proposed}, so more land may flood than is shown.\n")
   exit_escapes
+}
+
+// An escape is flagged on standard error, so that the output stays a plain grid.
+fn run_joins(flood: Flood, add: fn([u8]) fails io.Error) -> u8 {
+  maps.write_join_levels(flood, add)
+  if flood.outlet() is some(outlet) {
+    io.print_error(water_report.escape_notice(flood.site.shape, outlet))
+    io.print_error("Higher levels only count paths inside the grid.")
+  }
+
+  0
 }
 
 fn report_error(exit_code: u8, message: Str) -> u8 {

@@ -35,6 +35,11 @@ fn refused(message: Str) -> CommandResult {
   CommandResult { exit_code: 2, stderr: "floodledger: {message}\n" }
 }
 
+fn escape_warning(level: Int, position: Str) -> Text {
+  "Above level {level}, water escapes the surveyed grid at {position}.\n"
+    + "Higher levels only count paths inside the grid.\n"
+}
+
 test "joins prints each cell's level" with scenarios {
   stdout = """
     19 19 19 19 19 19
@@ -47,7 +52,8 @@ test "joins prints each cell's level" with scenarios {
 
     """
   with_tool(() => {
-    expect run_command("joins heights {valley}") == CommandResult { stdout }
+    expect run_command("joins heights {valley}")
+      == CommandResult { stdout, stderr: escape_warning(18, "6,1") }
   })
 }
 
@@ -55,7 +61,7 @@ test "joins marks land that the dam shuts off" with scenarios {
   with_tool(() => {
     write_file("strip", "-5 3 0 0")
     expect run_command("joins strip --dam 1,3 --start 1,1")
-      == CommandResult { stdout: "-5  3  #  -\n" }
+      == CommandResult { stdout: "-5  3  #  -\n", stderr: escape_warning(-5, "1,1") }
   })
 }
 
@@ -64,6 +70,14 @@ test "joins flags water that goes round a short dam" with scenarios {
     write_file("heights", heights.replace("17 11 19 19", "17 11 12 12"))
     run = run_command("joins heights --dam 4,5:5,5 --start 4,4")
     expect run.stderr.contains("Above level 12, water escapes the surveyed grid at 4,6.")
+  })
+}
+
+test "joins gives no warning if the dam encloses the water" with scenarios {
+  with_tool(() => {
+    write_file("pond", "0 0 0\n".repeat(3))
+    expect run_command("joins pond --dam 1,2:2,3:3,2:2,1 --start 2,2")
+      == CommandResult { stdout: "- # -\n# 0 #\n- # -\n" }
   })
 }
 

@@ -1,7 +1,8 @@
 // The part of the report that's about the water: its levels, its storage and the hollows.
 import ./cell_area { CellArea, scaled }
 import ./columns { Columns }
-import ./flood { Flood }
+import ./flood { Flood, Outlet }
+import ./grid { Shape }
 import ./hollows
 import ./land { Raising }
 import ./storage { Curve, Storage }
@@ -16,11 +17,14 @@ pub fn write_summary<E>(flood: Flood, raising: Raising, area: CellArea, add: fn(
   add("Proposed level: {raising.proposed}\n")
   add("Area of one cell: {scaled(1, area)}\n")
   if flood.outlet() is some(outlet) {
-    position = flood.site.shape.position(outlet.cell)
-    add("Above level {outlet.level}, water escapes the surveyed grid at {position}.\n")
+    add("{escape_notice(flood.site.shape, outlet)}\n")
   } else {
     add("The dam encloses the water, so it escapes at no level.\n")
   }
+}
+
+pub fn escape_notice(shape: Shape, outlet: Outlet) -> Text {
+  "Above level {outlet.level}, water escapes the surveyed grid at {shape.position(outlet.cell)}."
 }
 
 pub fn write_storage<E>(
