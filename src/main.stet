@@ -57,17 +57,39 @@ fn read_grid(file: cli.File) -> Grid {
   grid_file.parse(contents) catch problem { fail Refusal { message: "{file.text()}: {problem}" } }
 }
 
-fn read_flood(heights: cli.File, options: Options) -> Flood {
-  claim if succeeds {
-    any read_grid(file) returned grid {
-      file == heights and inputs.is_site_of(grid, options.dams, options.start, result.site)
-    }
+spec fn is_flood_of(heights: cli.File, options: Options, flood: Flood) -> Bool {
+  any read_grid(file) returned grid {
+    file == heights and inputs.is_site_of(grid, options.dams, options.start, flood.site)
   }
+}
+
+fn read_flood(heights: cli.File, options: Options) -> Flood {
+  claim if succeeds { is_flood_of(heights, options, result) }
 
   Flood(inputs.site(read_grid(heights), options.dams, options.start))
 }
 
 fn run(options: Options, add: fn([u8]) fails io.Error) -> u8 {
+  // Each command works on the user's own files and options.
+  claim before run_report(flood, owners, used, _) {
+    options.command is :report(heights, plots, report)
+      and used == report
+      and is_flood_of(heights, options, flood)
+      and any read_grid(file) returned grid {
+        file == plots and grid.shape == flood.site.shape and owners == grid.values
+      }
+  }
+
+  claim before run_map(flood, used, _) {
+    options.command is :map(heights, drawing)
+      and used == drawing
+      and is_flood_of(heights, options, flood)
+  }
+
+  claim before run_joins(flood, _) {
+    options.command is :joins(heights) and is_flood_of(heights, options, flood)
+  }
+
   match options.command {
     :report(heights, plots, report) => {
       flood = read_flood(heights, options)
@@ -86,7 +108,7 @@ fn run_report(flood: Flood, plots: [Int], report: Report, add: fn([u8]) fails io
   // A level that escapes gets no plot areas.
   claim before land_report.write_plots(_, _, _, _) { not flood.site.escapes(report.level) }
   claim if succeeds {
-    result == if flood.site.escapes(report.level) { exit_escapes } else { 0 }
+    result == if flood.site.escapes(report.level) { 1 } else { 0 }
   }
 
   raising = inputs.raising(flood, report.present, report.level, report.access)
@@ -114,7 +136,7 @@ fn run_map(flood: Flood, drawing: Drawing, add: fn([u8]) fails io.Error) -> u8 {
   }
 
   claim if succeeds {
-    result == if flood.site.escapes(drawing.level) { exit_escapes } else { 0 }
+    result == if flood.site.escapes(drawing.level) { 1 } else { 0 }
   }
 
   raising = inputs.raising(flood, drawing.present, drawing.level, drawing.access)
@@ -140,6 +162,14 @@ fn report_error(exit_code: u8, message: Str) -> u8 {
 }
 
 fn main() -> u8 {
+  claim before run(used, _) {
+    any cli.read<Options>(_, _, _, _, _) returned given { used == given }
+  }
+
+  // A command's exit code is the program's, unless its output was lost.
+  claim io.with_stdout failed _ or every run_report returned code { result == code }
+  claim io.with_stdout failed _ or every run_map returned code { result == code }
+
   options = cli.read<Options>("floodledger") catch e { return cli.report(e) }
   var exit_code: u8 = 0
   io.with_stdout(add => { exit_code = run(options, add) }) catch failure {
