@@ -8,7 +8,7 @@ import ./flood { Flood }
 import ./grid { Position }
 import ./grid_file { Grid }
 import ./inputs { Refusal }
-import ./land
+import ./land { Fate }
 import ./land_report
 import ./maps
 import ./water_report
@@ -100,13 +100,48 @@ fn run(options: Options, add: fn([u8]) fails io.Error) -> u8 {
   }
 }
 
+// These are what happens to each cell at the user's levels, with the user's roads.
+spec fn are_fates_of(
+  flood: Flood,
+  present: Int?,
+  level: Int,
+  access: [Position],
+  fates: [Fate],
+) -> Bool {
+  any land.fates(used, raising) returned found {
+    found == fates
+      and used.site == flood.site
+      and inputs.is_raising_of(flood.site, present, level, access, raising)
+  }
+}
+
 fn run_report(flood: Flood, plots: [Int], report: Report, add: fn([u8]) fails io.Error) -> u8 {
-  claim before land.fates(_, used) {
+  claim before water_report.write_storage(_, used, step, unit, _) {
     inputs.is_raising_of(flood.site, report.present, report.level, report.access, used)
+      and step == report.step
+      and unit == report.cell_area
+  }
+
+  claim before water_report.write_hollows(_, level, unit, _) {
+    level == report.level and unit == report.cell_area
+  }
+
+  claim before land_report.write_plots(owners, used, unit, _) {
+    are_fates_of(flood, report.present, report.level, report.access, used)
+      and owners == plots
+      and unit == report.cell_area
+  }
+
+  claim before land_report.write_cut_off(shape, owners, used, unit, _) {
+    are_fates_of(flood, report.present, report.level, report.access, used)
+      and shape == flood.site.shape
+      and owners == plots
+      and unit == report.cell_area
   }
 
   // A level that escapes gets no plot areas.
   claim before land_report.write_plots(_, _, _, _) { not flood.site.escapes(report.level) }
+  claim before land_report.write_cut_off(_, _, _, _, _) { not flood.site.escapes(report.level) }
   claim if succeeds {
     result == if flood.site.escapes(report.level) { 1 } else { 0 }
   }
@@ -131,8 +166,8 @@ fn run_report(flood: Flood, plots: [Int], report: Report, add: fn([u8]) fails io
 
 // This draws a level that escapes too, since the map is how a user finds a leak round the dam.
 fn run_map(flood: Flood, drawing: Drawing, add: fn([u8]) fails io.Error) -> u8 {
-  claim before land.fates(_, used) {
-    inputs.is_raising_of(flood.site, drawing.present, drawing.level, drawing.access, used)
+  claim before maps.write_fates(_, used, _) {
+    are_fates_of(flood, drawing.present, drawing.level, drawing.access, used)
   }
 
   claim if succeeds {
