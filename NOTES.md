@@ -4,11 +4,14 @@
 SPEC.md is silent on these, and each can change who is paid. Each is followed by what the program does today.
 
 - **What is access?** A walk over dry cells, through cell edges, to the rim of the grid. If `--access` names the cells where roads come in, only those count.
-- **Can the dam be walked on?** Yes. Its cells count as dry land of their plots, so land that stays joined to the dam can keep its access that way.
+- **Can the dam be walked on?** Yes, through cell edges. Its cells count as dry land of their plots, so land that stays joined to the dam can keep its access that way. But a slanting dam's cells meet at corners, so with water on both sides it gives no access, and its own cells count as cut off. The alternatives are that every dam is a path, or that none is.
 - **How tall is the dam?** As tall as any level needs. Water can go round its ends, but never over it.
 - **Is ground exactly at the water level flooded?** No. It's dry and can be walked on, and a pass at that height holds the water back.
 - **When has water escaped?** As soon as it covers a cell on the rim of the grid, even where a river comes in, since the ground beyond wasn't surveyed. Such a level gets no plot areas either.
 - **"Newly" since when?** Since the level given by `--present`, or without it, since the valley was dry.
+- **Does any number mean "no data"?** No. A height of -9999 is a deep hole: one such cell under the example's lake takes its volume at 106 from 91 to 10191. Plot 0 or plot -9999 is listed like any other. The alternative is an option that names such a number, and refuses it or treats it as unsurveyed.
+- **Do the heights show the lake's bed, or its surface?** Its bed. If they show the surface, `--present` at that height is refused, and without it the old lake counts as newly flooded. The alternative is to count that flat ground as already flooded.
+- **What if the starting cell isn't the lake's lowest?** Storage is listed only above its height, and the deeper part of the lake is listed as a hollow. The alternative is to go down to the lake's bottom first.
 
 ## Rules that must always hold
 1. Ground floods when, and only when, water has a path to it from the starting cell, through cell edges, over ground below the level, and not through the dam.
@@ -19,10 +22,11 @@ SPEC.md is silent on these, and each can change who is paid. Each is followed by
 6. Raising the water never dries a cell, lowers the storage or gives land access.
 7. The dam stands on just the cells of the lines given, and water can't cross those lines.
 8. Each hollow is listed once, at the level above which it joins.
-9. The pieces of cut off land add up to each plot's newly cut off area, and the map agrees with the report.
+9. The pieces of cut off land add up to each plot's newly cut off area, and the map agrees with the report on every cell that's off the dam.
 
 ## Other rules
-- No number means "no data". A height of -9999 is a deep hole, and plot 0 or plot -9999 is listed like any other.
+- If an option other than `--dam` or `--access` is repeated, the last one counts.
+- The storage table has no limit on its rows, even for levels that escape. Only `--step` shortens it.
 - Heights, levels and plot numbers have to fit in 64 bits. A cell's area has at most 9 decimal places, and figures are printed with as many places as it has.
 - Each line of a grid file may end with LF, CR LF or CR. A blank line is refused, unless it's at the end of the file.
 - Each comma or tab ends a cell, and an empty cell is refused, so tabs can't be used to indent or pad a row. Tabs and spaces at the end of a row are ignored.
@@ -35,4 +39,5 @@ SPEC.md is silent on these, and each can change who is paid. Each is followed by
 - Hollows are listed up to the proposed level. Those that join just as water escapes are flagged and get no figures, and later ones aren't listed.
 - Of the rim cells that flood first, the lowest is named as the place where water escapes, and of equal ones, the first in reading order.
 - A piece of cut off land is named by its first cell in reading order.
+- `map` draws the dam's cells as dam, even those that the report counts as cut off.
 - `map` draws a level that escapes, so that the leak can be found, and warns that more land may flood.
