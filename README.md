@@ -90,7 +90,7 @@ The heights and the plot numbers are two text files of the same shape. Each line
 
 Water escapes when it covers a cell on the rim of the grid. Such a level is marked `ESCAPES`, and gets no volume and no plot areas.
 
-It exits with 0 when it's done, 1 if water escapes at the proposed level, 2 if the input is refused, and 3 if output was lost. A report on 25 million cells took about 13 seconds and 1.5 GB.
+It exits with 0 when it's done, 1 if water escapes at the proposed level, 2 if the input is refused, 3 if output was lost, and 141 if its reader closed the pipe. A report on 25 million cells took about 13 seconds and 1.5 GB.
 
 **Before you pay anyone by these figures,** read the open questions in NOTES.md.
 
@@ -99,14 +99,14 @@ The proofs begin once the files and options have been read, and end before anyth
 
 **The inputs**
 - The dam stands on the cells nearest to the lines that you gave, and on no others. It has no gap at any angle: where a line runs between two cells that share an edge, one of them is on the dam.
-- The flood starts from your heights, dam and starting cell. `report` and `map` both decide what happens to the land from your levels and from every `--access` cell, or else from the whole rim.
-- A dam, start, level, road or grid of plots is refused exactly when it doesn't fit the site, by the rules in NOTES.md.
+- Each command floods your heights, with your dam and starting cell. `report` and `map` both decide what happens to the land from your levels and from every `--access` cell, or else from the whole rim. That's what the map is given, and the tables of land are given it with your plots and cell area.
+- The check of a dam, start, level, road or grid of plots refuses it exactly when it doesn't fit the site, by the rules in NOTES.md.
 
 **The water**
 - A cell floods exactly when a path leads to it from the start, through cell edges, over ground below the level and off the dam.
 - A level escapes exactly when a cell on the rim floods. Otherwise its area is the number of flooded cells, and its volume is the sum of their depths.
 - The cell that's named for an escape is on the rim, and is as low as any that floods first.
-- A `report` or `map` that finishes gives exit code 1 exactly when the proposed level escapes, and the table of plots is then left out.
+- A `report` or `map` that finishes gives exit code 1 exactly when the proposed level escapes, and the tables of land are then left out.
 - Raising the water never dries a cell or lowers the volume.
 - Every hollow that joins below the proposed level, and no later than water starts to escape, is listed once, in order of level, and nothing else is. All of it is dry at its listed level and flooded just above. Its bottom is its lowest cell, and its area and volume are exact, or withheld if water escapes as it joins. Its pass is a cell beside it, at that height, which floods with it.
 
@@ -118,7 +118,7 @@ The proofs begin once the files and options have been read, and end before anyth
 **Only tested**
 - Reading the files and options, and the wording of refusals.
 - The ties: which of a hollow's equal passes is named, including that it's on the side that the water comes from, the order of hollows that join at one level, and which of equally low rim cells is named.
-- That the right figures are handed on to be printed, which levels `--step` lists, multiplying by the cell's area, and all the printing.
+- That each table is printed, with the right figures in its rows, which levels `--step` lists, multiplying by the cell's area, the warning from `joins`, and all other printing.
 
 On generated terrain, with several roads, every row that the three commands print is compared with a slow model. The built program is compared with formulas on two grids of four million cells, one of them with a quarter of a million hollows and as many islands.
 
