@@ -3,15 +3,9 @@
 ## Open questions
 SPEC.md is silent on these, and each can change who is paid. Each is followed by what the program does today.
 
-- **What is access?** A walk over dry cells, through cell edges, to the rim of the grid. If `--access` names the cells where roads come in, only those count.
 - **Can the dam be walked on?** Yes, through cell edges. Its cells count as dry land of their plots, so land that stays joined to the dam can keep its access that way. But a slanting dam's cells meet at corners, so with water on both sides it gives no access, and its own cells count as cut off. The alternatives are that every dam is a path, or that none is.
-- **How tall is the dam?** As tall as any level needs. Water can go round its ends, but never over it.
-- **Is ground exactly at the water level flooded?** No. It's dry and can be walked on, and a pass at that height holds the water back.
-- **When has water escaped?** As soon as it covers a cell on the rim of the grid, even where a river comes in, since the ground beyond wasn't surveyed. Such a level gets no plot areas either.
-- **"Newly" since when?** Since the level given by `--present`, or without it, since the valley was dry.
 - **Does any number mean "no data"?** No. A height of -9999 is a deep hole: one such cell under the example's lake takes its volume at 106 from 91 to 10191. Plot 0 or plot -9999 is listed like any other. The alternative is an option that names such a number, and refuses it or treats it as unsurveyed.
 - **Do the heights show the lake's bed, or its surface?** Its bed. If they show the surface, `--present` at that height is refused, and without it the old lake counts as newly flooded. The alternative is to count that flat ground as already flooded.
-- **What if the starting cell isn't the lake's lowest?** Storage is listed only above its height, and the deeper part of the lake is listed as a hollow. The alternative is to go down to the lake's bottom first.
 
 ## Rules that must always hold
 1. Ground floods when, and only when, water has a path to it from the starting cell, through cell edges, over ground below the level, and not through the dam.
@@ -25,6 +19,12 @@ SPEC.md is silent on these, and each can change who is paid. Each is followed by
 9. The pieces of cut off land add up to each plot's newly cut off area, and the map agrees with the report on every cell that's off the dam.
 
 ## Other rules
+- Access is a walk over dry cells, through cell edges, to the rim of the grid. If `--access` names the cells where roads come in, only those count.
+- The dam is as tall as any level needs. Water can go round its ends, but never over it.
+- Ground exactly at the water level is dry and can be walked on, and a pass at that height holds the water back.
+- Water has escaped as soon as it covers a cell on the rim, even where a river comes in. Such a level gets no plot areas either.
+- "Newly" means since the level given by `--present`, or without it, since the valley was dry.
+- If the starting cell isn't the lake's lowest, storage is listed only above its height, and the deeper part of the lake is listed as a hollow.
 - If an option other than `--dam` or `--access` is repeated, the last one counts.
 - The storage table has no limit on its rows, even for levels that escape. Only `--step` shortens it.
 - Heights, levels and plot numbers have to fit in 64 bits. A cell's area has at most 9 decimal places, and figures are printed with as many places as it has.
