@@ -103,6 +103,26 @@ test "a bad site is refused" with scenarios {
   })
 }
 
+test "a repeated option is refused, even with equal values" with scenarios {
+  report = "report heights plots {valley} --present 12 --level 15 --cell-area 2 --step 3"
+  map = "map heights {valley} --present 12 --level 15"
+  with_tool(() => {
+    for (command, option) in [
+      ("{report} --level 16", "--level"),
+      ("{report} --level=15", "--level"),
+      ("{report} --present 12", "--present"),
+      ("{report} --cell-area 2", "--cell-area"),
+      ("{report} --step 3", "--step"),
+      ("{report} --start 4,4", "--start"),
+      ("{map} --level 15", "--level"),
+      ("{map} --present 13", "--present"),
+      ("--start 4,3 joins heights {valley}", "--start"),
+    ] {
+      expect run_command(command) == refused("{option} was given twice (see --help)")
+    }
+  })
+}
+
 // One of the report's parts, without its title.
 fn section(run: CommandResult, title: Str) -> Text {
   (_, some(rest)) = run.stdout.cut_text("\n{title}\n") else panic("the report has that part")
