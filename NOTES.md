@@ -25,7 +25,6 @@ SPEC.md is silent on these, and each can change who is paid. Each is followed by
 - Water has escaped as soon as it covers a cell on the rim, even where a river comes in. Such a level gets no plot areas either.
 - "Newly" means since the level given by `--present`, or without it, since the valley was dry.
 - If the starting cell isn't the lake's lowest, storage is listed only above its height, and the deeper part of the lake is listed as a hollow.
-- If an option other than `--dam` or `--access` is repeated, the last one counts.
 - The storage table has no limit on its rows, even for levels that escape. Only `--step` shortens it.
 - Heights, levels and plot numbers have to fit in 64 bits. A cell's area has at most 9 decimal places, and figures are printed with as many places as it has.
 - Each line of a grid file may end with LF, CR LF or CR. A blank line is refused, unless it's at the end of the file.

@@ -88,6 +88,8 @@ The heights and the plot numbers are two text files of the same shape. Each line
 | `--cell-area 100` | The area of one cell, or 1. With square metres here and heights in metres, volumes are in cubic metres. |
 | `--step 5` | List the storage only at multiples of this, and at the present and proposed levels. |
 
+Only `--dam` and `--access` can be repeated. Any other option is refused if it's given twice, even with the same value.
+
 Water escapes when it covers a cell on the rim of the grid. Such a level is marked `ESCAPES`, and gets no volume and no plot areas.
 
 It exits with 0 when it's done, 1 if water escapes at the proposed level, 2 if the input is refused, 3 if output was lost, and 141 if its reader closed the pipe. A report on 25 million cells took about 13 seconds and 1.5 GB.

@@ -205,7 +205,7 @@ fn main() -> u8 {
   claim io.with_stdout failed _ or every run_report returned code { result == code }
   claim io.with_stdout failed _ or every run_map returned code { result == code }
 
-  options = cli.read<Options>("floodledger") catch e { return cli.report(e) }
+  options = cli.read<Options>("floodledger", reject_repeats: true) catch e { return cli.report(e) }
   var exit_code: u8 = 0
   io.with_stdout(add => { exit_code = run(options, add) }) catch failure {
     return match failure {
