@@ -5,7 +5,6 @@ SPEC.md is silent on these, and each can change who is paid. Each is followed by
 
 - **Can the dam be walked on?** Yes, through cell edges. Its cells count as dry land of their plots, so land that stays joined to the dam can keep its access that way. But a slanting dam's cells meet at corners, so with water on both sides it gives no access, and its own cells count as cut off. The alternatives are that every dam is a path, or that none is.
 - **Does any number mean "no data"?** No. A height of -9999 is a deep hole: one such cell under the example's lake takes its volume at 106 from 91 to 10191. Plot 0 or plot -9999 is listed like any other. The alternative is an option that names such a number, and refuses it or treats it as unsurveyed.
-- **Do the heights show the lake's bed, or its surface?** Its bed. If they show the surface, `--present` at that height is refused, and without it the old lake counts as newly flooded. The alternative is to count that flat ground as already flooded.
 
 ## Rules that must always hold
 1. Ground floods when, and only when, water has a path to it from the starting cell, through cell edges, over ground below the level, and not through the dam.

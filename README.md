@@ -90,6 +90,8 @@ The heights and the plot numbers are two text files of the same shape. Each line
 
 Only `--dam` and `--access` can be repeated. Any other option is refused if it's given twice, even with the same value.
 
+The heights are taken to show the lake's bed, so a `--present` at the starting cell's height is refused. If they show its surface, give a `--present` that's one higher. That has two limits: joined shore at the surface's height counts as already flooded, and volumes leave out the water beneath the surface.
+
 Water escapes when it covers a cell on the rim of the grid. Such a level is marked `ESCAPES`, and gets no volume and no plot areas.
 
 It exits with 0 when it's done, 1 if water escapes at the proposed level, 2 if the input is refused, 3 if output was lost, and 141 if its reader closed the pipe. A report on 25 million cells took about 13 seconds and 1.5 GB.

@@ -88,25 +88,31 @@ pub fn raising(flood: Flood, present: Int?, proposed: Int, access: [Position]) -
     every cell: Cell { not flood.site.floods(cell, result.present) }
   }
 
-  check_start_is_wet(flood.site, "--level", proposed)
+  start_height = flood.site.heights[flood.site.start]
+  advice = if present == start_height {
+    ". If the heights show the lake's surface, --present should be one higher"
+  } else {
+    ""
+  }
+
+  check_start_is_wet(start_height, "--level", proposed, advice)
   if present is some(level) {
-    check_start_is_wet(flood.site, "--present", level)
+    check_start_is_wet(start_height, "--present", level, advice)
     if level > proposed {
       fail Refusal { message: "--present {level} is above --level {proposed}" }
     }
   }
 
   // Water that's level with the start covers nothing, so that stands for a dry valley.
-  present_level = present else flood.site.heights[flood.site.start]
+  present_level = present else start_height
   Raising { present: present_level, proposed, entrances: entrances(flood, present_level, access) }
 }
 
 // Such a level would flood nothing, though a real lake might stand in lower ground near the start.
-fn check_start_is_wet(at: Site, option: Str, level: Int) {
-  height = at.heights[at.start]
+fn check_start_is_wet(height: Int, option: Str, level: Int, advice: Str) {
   if level <= height {
     fail Refusal {
-      message: "{option} {level} doesn't cover the starting cell, whose height is {height}",
+      message: "{option} {level} doesn't cover the starting cell, whose height is {height}{advice}",
     }
   }
 }

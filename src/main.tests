@@ -198,6 +198,18 @@ test "levels that make no raising are refused" with scenarios {
   })
 }
 
+test "a present level at the start's height is refused, with advice about the lake's surface"
+    with scenarios {
+  with_tool(() => {
+    command = "{each("report heights plots", "map heights")} {valley}"
+    reason = "doesn't cover the starting cell, whose height is 10. "
+      + "If the heights show the lake's surface, --present should be one higher"
+    expect run_command("{command} --present 10 --level 12") == refused("--present 10 {reason}")
+    expect run_command("{command} --present 10 --level 10") == refused("--level 10 {reason}")
+    expect run_command("{command} --present 11 --level 12").exit_code == 0
+  })
+}
+
 test "each plot has an account, and the hill is cut off" with scenarios {
   with_tool(() => {
     run = run_command("report heights plots {valley} --present 12 --level 15 --cell-area 100")
