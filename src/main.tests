@@ -306,6 +306,56 @@ test "the map takes its access from the roads" with scenarios {
   })
 }
 
+// A flat basin has a hill on rows 5 and 6, columns 5 and 6.
+fn write_basin_with_hill() {
+  rim = "9 9 9 9 9 9 9 9 9\n"
+  floor = "9 0 0 0 0 0 0 0 9\n"
+  write_file("heights", rim + floor.repeat(3) + "9 0 0 0 8 8 0 0 9\n".repeat(2) + floor + rim)
+  write_file("plots", "1 1 1 1 2 2 2 2 2\n".repeat(8))
+}
+
+test "a hill keeps its access along a dam, straight or slanting" with scenarios {
+  with_tool(() => {
+    write_basin_with_hill()
+    for dams in ["1,5:5,5", "1,1:5,5", "1,9:5,5", "1,1:2,2 --dam 3,3:5,5"] {
+      run = run_command("report heights plots --dam {dams} --start 7,2 --level 5")
+      expect section(run, "Dry land newly cut off from access") == "none"
+    }
+
+    map = run_command("map heights --dam 1,1:5,5 --start 7,2 --level 5")
+    expect map.exit_code == 0
+    expect map.stdout.cut_text("\n\n").0 == """
+      # . . . . . . . .
+      . # + + + + + + .
+      . + # + + + + + .
+      . + + # + + + + .
+      . + + + # . + + .
+      . + + + . . + + .
+      . + + + + + + + .
+      . . . . . . . . .
+      """
+  })
+}
+
+test "a slanting dam and the hill that it leads to are one piece of cut off land" with scenarios {
+  with_tool(() => {
+    write_basin_with_hill()
+    run = run_command("report heights plots --dam 3,3:5,5 --start 7,2 --level 2")
+    expect table_rows(run, "Area of each plot")
+      == ["1 32 16 16 16 2 0", "2 40 20 20 20 4 0", "all 72 36 36 36 6 0"]
+    expect table_rows(run, "Dry land newly cut off from access")
+      == ["3,3 6 2 of plot 1, 4 of plot 2"]
+  })
+}
+
+test "a hill that only touches a dam at a corner is cut off" with scenarios {
+  with_tool(() => {
+    write_basin_with_hill()
+    run = run_command("report heights plots --dam 1,1:4,4 --start 7,2 --level 5")
+    expect table_rows(run, "Dry land newly cut off from access") == ["5,5 4 4 of plot 2"]
+  })
+}
+
 test "a slanting dam is no path across water, and is drawn as dam even where it's cut off"
     with scenarios {
   with_tool(() => {
