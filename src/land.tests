@@ -1,3 +1,5 @@
+import ./dam
+import ./grid { Position, Shape }
 import ./model
 import ./samples { drawn_site, random_site }
 
@@ -29,6 +31,21 @@ test "the dam can be walked on" {
   flood = Flood(drawn_site(["99999", "9S009", "907#9", "90009", "99999"]))
   raising = Raising { present: 0, proposed: 5, entrances: flood.site.shape.rim() }
   expect fates(flood, raising)[12..14] == [:keeps_access, :keeps_access]
+}
+
+type Coordinate = Int where 1 <= it <= 9
+
+test "all of a dam has access from a road on it, at any angle and round any bend" (
+  ends: [(Coordinate, Coordinate); 3],
+) {
+  shape = Shape { rows: 10, columns: 9 }
+  points = ends.map(((row, column)) => Position { row, column })
+  is_dam = dam.footprint(shape, [dam.Line { points }])
+  flood = Flood(Site { shape, heights: List.filled(90, 0), is_dam, start: 89 })
+  raising = Raising { present: 0, proposed: 1, entrances: [shape.cell_at(points[0])] }
+  for cell, fate in fates(flood, raising) {
+    if is_dam[cell] { expect fate == :keeps_access }
+  }
 }
 
 test "newly cut off land is the model's" (seed: u32) {

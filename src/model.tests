@@ -2,8 +2,9 @@
 import ./samples { Study }
 import ./sites { Site }
 
-// Marks the open sources, and then any open cell beside a marked one, until nothing changes.
-pub fn grow(columns: Int, is_open: [Bool], is_source: fn(Int) -> Bool) -> List<Bool> {
+// Marks the open sources, and then any open cell beside a marked one, until nothing changes. Two
+// cells of the path need only touch at a corner.
+fn grow(columns: Int, path: [Int], is_open: [Bool], is_source: fn(Int) -> Bool) -> List<Bool> {
   count = is_open.size
   var marked = List.filled_by(count, cell => is_open[cell] and is_source(cell)), changed = true
   while changed {
@@ -13,6 +14,8 @@ pub fn grow(columns: Int, is_open: [Bool], is_source: fn(Int) -> Bool) -> List<B
         or (cell + columns < count and marked[cell + columns])
         or (cell % columns > 0 and marked[cell - 1])
         or ((cell + 1) % columns > 0 and marked[cell + 1])
+        or (path.has(cell)
+          and path.any(other => marked[other] and share_corner(columns, cell, other)))
       if is_beside and is_open[cell] and not marked[cell] {
         marked[cell] = true
         changed = true
@@ -26,7 +29,7 @@ pub fn grow(columns: Int, is_open: [Bool], is_source: fn(Int) -> Bool) -> List<B
 pub fn wet_cells(site: Site, level: Int) -> List<Bool> {
   is_low =
     List.filled_by(site.heights.size, cell => site.heights[cell] < level and not site.is_dam[cell])
-  grow(site.shape.columns, is_low, cell => cell == site.start)
+  grow(site.shape.columns, [], is_low, cell => cell == site.start)
 }
 
 pub fn is_outermost(site: Site, cell: Int) -> Bool {
@@ -50,10 +53,14 @@ pub fn stored(site: Site, level: Int) -> (Int, Int)? {
   (cells, volume)
 }
 
+fn dam_cells(site: Site) -> List<Int> {
+  List.filled_by(site.is_dam.size, cell => cell).filter(cell => site.is_dam[cell])
+}
+
 // Without any roads, the whole rim gives access.
 pub fn walkable(site: Site, roads: [Size], level: Int) -> List<Bool> {
   is_dry = wet_cells(site, level).map(is_wet => not is_wet)
-  grow(site.shape.columns, is_dry, cell => if roads.is_empty() {
+  grow(site.shape.columns, dam_cells(site), is_dry, cell => if roads.is_empty() {
     is_outermost(site, cell)
   } else {
     roads.any(road => road == cell)
@@ -154,12 +161,12 @@ pub fn plot_rows(study: Study) -> List<Text> {
   })
 }
 
-// The marked cells that are joined through edges, with the groups and their cells in reading order.
-fn groups(columns: Int, is_marked: [Bool]) -> List<List<Int>> {
+// The marked cells that are joined, with the groups and their cells in reading order.
+fn groups(columns: Int, path: [Int], is_marked: [Bool]) -> List<List<Int>> {
   var found = List<List<Int>>()
   for first, is_member in is_marked {
     if not is_member or found.any(group => group.has(first)) { continue }
-    is_joined = grow(columns, is_marked, cell => cell == first)
+    is_joined = grow(columns, path, is_marked, cell => cell == first)
     found.push(List.filled_by(is_marked.size, cell => cell).filter(cell => is_joined[cell]))
   }
 
@@ -176,7 +183,7 @@ pub fn piece_rows(study: Study) -> List<Text> {
     is_wet.size,
     cell => not is_wet[cell] and had_access[cell] and not has_access[cell],
   )
-  groups(study.site.shape.columns, is_cut_off).map(cells => {
+  groups(study.site.shape.columns, dam_cells(study.site), is_cut_off).map(cells => {
     owners = cells.map(cell => study.owners[cell])
     shares = Set.of(owners)
       .keys()
@@ -188,6 +195,10 @@ pub fn piece_rows(study: Study) -> List<Text> {
 
 fn share_edge(columns: Int, a: Int, b: Int) -> Bool {
   (a / columns - b / columns).abs() + (a % columns - b % columns).abs() == 1
+}
+
+fn share_corner(columns: Int, a: Int, b: Int) -> Bool {
+  (a / columns - b / columns).abs() == 1 and (a % columns - b % columns).abs() == 1
 }
 
 // The flood takes one cell at a time: of those beside it, the lowest, where all that are under its
@@ -224,7 +235,7 @@ pub fn hollow_rows(study: Study) -> List<Text> {
       is_wet.size,
       cell => is_wet[cell] and not was_wet[cell] and site.heights[cell] < level,
     )
-    var unlisted = groups(columns, is_hollow)
+    var unlisted = groups(columns, [], is_hollow)
     for pass in order {
       for side in [pass - columns, pass - 1, pass + 1, pass + columns] {
         if not share_edge(columns, pass, side) { continue }
