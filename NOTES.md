@@ -3,7 +3,6 @@
 ## Open questions
 SPEC.md is silent on these, and each can change who is paid. Each is followed by what the program does today.
 
-- **Can the dam be walked on?** Yes, through cell edges. Its cells count as dry land of their plots, so land that stays joined to the dam can keep its access that way. But a slanting dam's cells meet at corners, so with water on both sides it gives no access, and its own cells count as cut off. The alternatives are that every dam is a path, or that none is.
 - **Does any number mean "no data"?** No. A height of -9999 is a deep hole: one such cell under the example's lake takes its volume at 106 from 91 to 10191. Plot 0 or plot -9999 is listed like any other. The alternative is an option that names such a number, and refuses it or treats it as unsurveyed.
 
 ## Rules that must always hold
@@ -16,9 +15,11 @@ SPEC.md is silent on these, and each can change who is paid. Each is followed by
 7. The dam stands on just the cells of the lines given, and water can't cross those lines.
 8. Each hollow is listed once, at the level above which it joins.
 9. The pieces of cut off land add up to each plot's newly cut off area, and the map agrees with the report on every cell that's off the dam.
+10. Land with a dry walk to a point of access, along a dam at any angle or not, is never called cut off.
 
 ## Other rules
 - Access is a walk over dry cells, through cell edges, to the rim of the grid. If `--access` names the cells where roads come in, only those count.
+- Every dam is a path, and its cells count as dry land of their plots. A walk may also step between any two dam cells that touch at a corner, even cells of different dams. Pieces of cut off land are joined in the same way. No other corner joins land, and none lets water through.
 - The dam is as tall as any level needs. Water can go round its ends, but never over it.
 - Ground exactly at the water level is dry and can be walked on, and a pass at that height holds the water back.
 - Water has escaped as soon as it covers a cell on the rim, even where a river comes in. Such a level gets no plot areas either.

@@ -80,11 +80,11 @@ The heights and the plot numbers are two text files of the same shape. Each line
 
 | Option | Meaning |
 |-|-|
-| `--dam 3,9:7,9` | The dam's two ends. Add points for bends, and repeat the option for another dam. Water never tops a dam. |
+| `--dam 3,9:7,9` | The dam's two ends. Add points for bends, and repeat the option for another dam. Water never tops a dam, and every dam is a path. |
 | `--start 5,8` | A cell in the reservoir. Choose its lowest, since the storage table begins above this cell's height. |
 | `--level 106` | The proposed water level. Only ground below it can flood. |
 | `--present 103` | The water level today. Without it, the valley is dry today. |
-| `--access 1,7` | A cell where a road comes in, which can be repeated. Land has access if it can be reached from one over dry cells, through their edges. Without it, the whole rim of the grid gives access. |
+| `--access 1,7` | A cell where a road comes in, which can be repeated. Land has access if it can be reached from one over dry cells, through their edges or between dam cells that touch at a corner. Without it, the whole rim of the grid gives access. |
 | `--cell-area 100` | The area of one cell, or 1. With square metres here and heights in metres, volumes are in cubic metres. |
 | `--step 5` | List the storage only at multiples of this, and at the present and proposed levels. |
 

@@ -34,7 +34,7 @@ pub fn Flood.new(take site: Site) -> Flood {
   join_levels[site.start] = site.heights[site.start]
   shore.push((site.heights[site.start], site.start), (a, b) => a < b)
   spec var water = site.heights[site.start]
-  proof routes.start_route(site.shape, site.low_ground(water + 1), site.start)
+  proof routes.start_route(site.flowing(), site.low_ground(water + 1), site.start)
   while shore.pop((a, b) => a < b) is some((level, cell)) {
     decreases shore.items().size + join_levels.count(join => join is none)
     invariant is_rising(site, join_levels, shore.items(), water)
@@ -191,7 +191,7 @@ pub spec fn are_spills(site: Site, join_levels: [Int?], spills: [Spill]) -> Bool
 // Water that runs down from the spill gets to the cell without rising to this level again.
 pub spec fn feeds(site: Site, spill: Spill, cell: Cell, level: Int) -> Bool {
   site.heights.get(spill.pass) == level
-    and routes.has_route(site.shape, site.low_ground(level), spill.into, cell)
+    and routes.has_route(site.flowing(), site.low_ground(level), spill.into, cell)
 }
 
 // A cell that's lower than its join level gets its water from a spill at that level.
@@ -220,14 +220,14 @@ proof fn water_runs_down(
     and not site.is_dam[next]
   require join_levels[cell] == level and is_spilled_into(site, join_levels, spills, cell)
   claim if site.heights[next] < level {
-    routes.has_route(site.shape, site.low_ground(level), next, next)
+    routes.has_route(site.flowing(), site.low_ground(level), next, next)
       and (site.heights[cell] >= level or any spill in spills { feeds(site, spill, next, level) })
   }
 
   if site.heights[next] < level {
-    routes.start_route(site.shape, site.low_ground(level), next)
+    routes.start_route(site.flowing(), site.low_ground(level), next)
     if spills.first_where(spill => feeds(site, spill, cell, level)) is some(spill) {
-      routes.extend_route(site.shape, site.low_ground(level), spill.into, cell, next)
+      routes.extend_route(site.flowing(), site.low_ground(level), spill.into, cell, next)
     }
   }
 }
@@ -242,7 +242,7 @@ proof fn water_crosses_edge(site: Site, cell: Cell, level: Int, next: Cell) {
 
   // The route to the cell is still there at the higher level, and one more step ends it at next.
   raising_dries_nothing(site, cell, level + 1, higher)
-  routes.extend_route(site.shape, site.low_ground(higher), site.start, cell, next)
+  routes.extend_route(site.flowing(), site.low_ground(higher), site.start, cell, next)
 }
 
 pub proof fn join_level_decides(flood: Flood, cell: Cell, level: Int) {
@@ -254,6 +254,6 @@ pub proof fn join_level_decides(flood: Flood, cell: Cell, level: Int) {
     raising_dries_nothing(site, cell, join + 1, level)
   } else if site.floods(cell, level) {
     joined = flood.join_levels.map(each => each is some(join) and join < level)
-    routes.route_stays_inside(site.shape, site.low_ground(level), joined, site.start, cell)
+    routes.route_stays_inside(site.flowing(), site.low_ground(level), joined, site.start, cell)
   }
 }

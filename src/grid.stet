@@ -1,4 +1,6 @@
-// The geometry of a survey's grid: where its cells are, and which of them share an edge.
+// The geometry of a survey's grid: where its cells are, and which of them touch.
+
+import arrays
 
 // A cell's index in a list that holds the grid row by row.
 pub type Cell = Size
@@ -89,5 +91,26 @@ pub fn Shape.neighbors(self, cell: Cell) -> [Cell?; 4] {
     if column > 0 { cell - 1 } else { none },
     if column + 1 < @columns { cell + 1 } else { none },
     if cell + @columns < @cell_count() { cell + @columns } else { none },
+  ]
+}
+
+// Two cells share just a corner if they're one row and one column apart.
+pub spec fn Shape.share_corner(self, a: Cell, b: Cell) -> Bool {
+  rows_apart = (a / @columns - b / @columns).abs()
+  columns_apart = (a % @columns - b % @columns).abs()
+  a < @cell_count() and b < @cell_count() and rows_apart == 1 and columns_apart == 1
+}
+
+// The cells across each corner, in reading order, with none for one that's off the grid.
+pub fn Shape.corners(self, cell: Cell) -> [Cell?; 4] {
+  require cell < @cell_count()
+  claim every other: Cell { result.has(other) == @share_corner(cell, other) }
+
+  [above, left, right, below] = arrays.map(@neighbors(cell), side => side is not none)
+  [
+    if above and left { cell - @columns - 1 } else { none },
+    if above and right { cell - @columns + 1 } else { none },
+    if below and left { cell + @columns - 1 } else { none },
+    if below and right { cell + @columns + 1 } else { none },
   ]
 }

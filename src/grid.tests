@@ -19,6 +19,12 @@ test "neighbors don't wrap from one row to the next" {
   expect shape.neighbors(8) == [4, none, 9, none]
 }
 
+test "corners don't wrap from one row to the next" {
+  expect shape.corners(5) == [0, 2, 8, 10]
+  expect shape.corners(4) == [none, 1, none, 9]
+  expect shape.corners(3) == [none, none, 6, none]
+}
+
 test "the rim is all but the inner cells" {
   cell = each(0..12)
   expect shape.is_on_rim(cell) == (cell != 5 and cell != 6)

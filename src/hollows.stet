@@ -23,7 +23,7 @@ spec fn fills_above(site: Site, cell: Cell, level: Int) -> Bool {
 
 // A hollow is all that can be reached from its bottom, over ground below its join level.
 spec fn Hollow.has(self, site: Site, cell: Cell) -> Bool {
-  routes.has_route(site.shape, site.low_ground(@join_level), @bottom, cell)
+  routes.has_route(site.flowing(), site.low_ground(@join_level), @bottom, cell)
 }
 
 spec fn Hollow.depth(self, site: Site, cell: Cell) -> Int {
@@ -129,12 +129,12 @@ fn remove_hollow(
 ) -> Hollow {
   spec site = flood.site
   proved require flood.spills.has(spill)
-    and regions.is_remainder(site.shape, sunken_ground(flood), is_unlisted)
+    and regions.is_remainder(site.flowing(), sunken_ground(flood), is_unlisted)
     and is_unlisted[spill.into]
   proved require escapes == site.escapes(site.heights[spill.pass] + 1)
   claim result.join_level == site.heights[spill.pass] and result.has(site, spill.into)
   claim is_hollow(site, result) and is_measured(site, result)
-  claim regions.is_remainder(site.shape, sunken_ground(flood), is_unlisted)
+  claim regions.is_remainder(site.flowing(), sunken_ground(flood), is_unlisted)
     and (old is_unlisted)[result.bottom]
   claim every cell, was_unlisted in old is_unlisted {
     is_unlisted[cell] == (was_unlisted and not result.has(site, cell))
@@ -142,9 +142,9 @@ fn remove_hollow(
 
   heights = flood.site.heights
   join_level = heights[spill.pass]
-  cells = regions.remove_region(flood.site.shape, edit is_unlisted, [spill.into])
+  cells = regions.remove_region(flood.site.flowing(), edit is_unlisted, [spill.into])
   proof regions.removes_whole_region(
-    site.shape,
+    site.flowing(),
     sunken_ground(flood),
     old is_unlisted,
     is_unlisted,

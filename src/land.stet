@@ -29,7 +29,7 @@ pub spec fn dry_ground(site: Site, level: Int) -> [Bool] {
 }
 
 pub spec fn has_access(site: Site, entrances: [Cell], cell: Cell, level: Int) -> Bool {
-  regions.is_joined(site.shape, dry_ground(site, level), entrances, cell)
+  regions.is_joined(site.walking(), dry_ground(site, level), entrances, cell)
 }
 
 pub spec fn is_fate(site: Site, raising: Raising, cell: Cell, fate: Fate) -> Bool {
@@ -60,9 +60,9 @@ pub proof fn raising_gives_no_access(site: Site, raising: Raising, cell: Cell) {
   }
 
   // The path that is dry now was dry before.
-  if raising.entrances.first_where(from => routes.has_route(site.shape, is_dry, from, cell))
+  if raising.entrances.first_where(from => routes.has_route(site.walking(), is_dry, from, cell))
       is some(from) {
-    routes.opening_keeps_route(site.shape, is_dry, was_dry, from, cell)
+    routes.opening_keeps_route(site.walking(), is_dry, was_dry, from, cell)
   }
 }
 
@@ -90,6 +90,6 @@ fn cut_off_cells(flood: Flood, entrances: [Cell], level: Int) -> List<Bool> {
   }
 
   var is_dry = List.filled_by(flood.join_levels.size, cell => not flood.covers(cell, level))
-  _ = regions.remove_region(flood.site.shape, edit is_dry, entrances)
+  _ = regions.remove_region(flood.site.walking(), edit is_dry, entrances)
   is_dry
 }

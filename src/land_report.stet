@@ -1,9 +1,9 @@
 // The part of the report that's about the land: each plot's account, and what's cut off.
 import ./cell_area { CellArea, scaled }
 import ./columns { Columns }
-import ./grid { Shape }
 import ./land { Fate }
 import ./ledger { Account, Piece }
+import ./moves { Moves }
 
 pub fn write_plots<E>(plots: [Int], fates: [Fate], area: CellArea, add: fn([u8]) fails E) {
   accounts = ledger.accounts(plots, fates).entry_list().sorted_by(entry => entry.key)
@@ -31,17 +31,17 @@ fn account_row(name: Str, account: Account, area: CellArea) -> List<Text> {
 }
 
 pub fn write_cut_off<E>(
-  shape: Shape,
+  moves: Moves,
   plots: [Int],
   fates: [Fate],
   area: CellArea,
   add: fn([u8]) fails E,
 ) {
   add("\nDry land newly cut off from access\n")
-  pieces = ledger.cut_off_pieces(shape, plots, fates)
+  pieces = ledger.cut_off_pieces(moves, plots, fates)
   if pieces.is_empty() { return add("none\n") }
   rows: List<List<Text>> = pieces.map(piece => [
-    "{shape.position(piece.first_cell)}",
+    "{moves.shape.position(piece.first_cell)}",
     scaled(piece.cells_by_plot.values().sum(), area),
   ])
   headings: List<Text> = ["piece at", "area"]

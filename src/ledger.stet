@@ -1,6 +1,7 @@
 // Adds up the land of each plot, by what happens to it.
-import ./grid { Cell, Shape }
+import ./grid { Cell }
 import ./land { Fate }
+import ./moves { Moves }
 import ./regions
 import ./routes
 
@@ -83,26 +84,26 @@ spec fn newly_cut_off_ground(fates: [Fate]) -> [Bool] {
 }
 
 // A piece is all that can be reached from its first cell, over newly cut off land.
-spec fn is_in_piece(shape: Shape, fates: [Fate], first_cell: Cell, cell: Cell) -> Bool {
-  routes.has_route(shape, newly_cut_off_ground(fates), first_cell, cell)
+spec fn is_in_piece(moves: Moves, fates: [Fate], first_cell: Cell, cell: Cell) -> Bool {
+  routes.has_route(moves, newly_cut_off_ground(fates), first_cell, cell)
 }
 
-spec fn is_piece(shape: Shape, plots: [Int], fates: [Fate], piece: Piece) -> Bool {
+spec fn is_piece(moves: Moves, plots: [Int], fates: [Fate], piece: Piece) -> Bool {
   first = piece.first_cell
-  is_in_piece(shape, fates, first, first)
-    and (every cell in 0..first { not is_in_piece(shape, fates, first, cell) })
+  is_in_piece(moves, fates, first, first)
+    and (every cell in 0..first { not is_in_piece(moves, fates, first, cell) })
     and every plot: Int {
       piece.cells_of(plot) == range_list(0, plots.size)
-        .count(cell => plots[cell] == plot and is_in_piece(shape, fates, first, cell))
+        .count(cell => plots[cell] == plot and is_in_piece(moves, fates, first, cell))
     }
 }
 
 spec fn Piece.cells_of(self, plot: Int) -> Int { @cells_by_plot.get(plot) else 0 }
 
 // The pieces are in reading order.
-pub fn cut_off_pieces(shape: Shape, plots: [Int], fates: [Fate]) -> List<Piece> {
+pub fn cut_off_pieces(moves: Moves, plots: [Int], fates: [Fate]) -> List<Piece> {
   require plots.size == fates.size
-  claim every piece in result { is_piece(shape, plots, fates, piece) }
+  claim every piece in result { is_piece(moves, plots, fates, piece) }
   claim every i in 1..result.size { result[i - 1].first_cell < result[i].first_cell }
 
   // The pieces add up to each plot's account, so no land is left out, counted twice or added.
@@ -113,7 +114,7 @@ pub fn cut_off_pieces(shape: Shape, plots: [Int], fates: [Fate]) -> List<Piece> 
   var is_unlisted = fates.map(fate => fate == :newly_cut_off), pieces = List<Piece>()
   for first_cell in 0..fates.size {
     invariant every piece in pieces {
-      piece.first_cell < first_cell and is_piece(shape, plots, fates, piece)
+      piece.first_cell < first_cell and is_piece(moves, plots, fates, piece)
     }
 
     invariant every plot: Int {
@@ -122,7 +123,7 @@ pub fn cut_off_pieces(shape: Shape, plots: [Int], fates: [Fate]) -> List<Piece> 
     }
 
     if is_unlisted[first_cell] {
-      pieces.push(remove_piece(shape, plots, proof_only(fates), edit is_unlisted, first_cell))
+      pieces.push(remove_piece(moves, plots, proof_only(fates), edit is_unlisted, first_cell))
     }
   }
 
@@ -130,34 +131,34 @@ pub fn cut_off_pieces(shape: Shape, plots: [Int], fates: [Fate]) -> List<Piece> 
 }
 
 fn remove_piece(
-  shape: Shape,
+  moves: Moves,
   plots: [Int],
   fates: ProofOnly<[Fate]>,
   edit is_unlisted: List<Bool>,
   first_cell: Cell,
 ) -> Piece {
   proved require plots.size == fates.size
-    and regions.is_remainder(shape, newly_cut_off_ground(fates), is_unlisted)
+    and regions.is_remainder(moves, newly_cut_off_ground(fates), is_unlisted)
   proved require first_cell < is_unlisted.size
     and is_unlisted[first_cell]
     and every cell in 0..first_cell { not is_unlisted[cell] }
-  claim result.first_cell == first_cell and is_piece(shape, plots, fates, result)
-  claim regions.is_remainder(shape, newly_cut_off_ground(fates), is_unlisted)
+  claim result.first_cell == first_cell and is_piece(moves, plots, fates, result)
+  claim regions.is_remainder(moves, newly_cut_off_ground(fates), is_unlisted)
   claim every cell in 0..=first_cell { not is_unlisted[cell] }
   claim every plot: Int {
     result.cells_of(plot) + marked_cells(plots, is_unlisted, plot)
       == marked_cells(plots, old is_unlisted, plot)
   }
 
-  cells = regions.remove_region(shape, edit is_unlisted, [first_cell])
+  cells = regions.remove_region(moves, edit is_unlisted, [first_cell])
   proof regions.removes_whole_region(
-    shape,
+    moves,
     newly_cut_off_ground(fates),
     old is_unlisted,
     is_unlisted,
     first_cell,
   )
-  proof routes.start_route(shape, newly_cut_off_ground(fates), first_cell)
+  proof routes.start_route(moves, newly_cut_off_ground(fates), first_cell)
   var cells_by_plot = Map<Int, Int>()
   for at, cell in cells {
     invariant every plot: Int {
@@ -169,7 +170,7 @@ fn remove_piece(
 
   prove every plot: Int {
     (cells_by_plot.get(plot) else 0) == range_list(0, plots.size)
-      .count(cell => plots[cell] == plot and is_in_piece(shape, fates, first_cell, cell))
+      .count(cell => plots[cell] == plot and is_in_piece(moves, fates, first_cell, cell))
   } by {
     regions.sum_over_cells(cells, plots.size, done => Int(plots.get(done) == plot))
   }

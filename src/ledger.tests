@@ -1,3 +1,6 @@
+import ./grid { Shape }
+import ./samples { drawn_site }
+
 test "a plot's cells are added up wherever they lie" {
   fates: List<Fate> = [
     :newly_flooded,
@@ -30,7 +33,9 @@ type Row = List<(u8, Fate)> where it.size >= 1
 test "the pieces add up to each plot's newly cut off land" (row: Row) {
   plots = row.map(cell => Int(cell.0 % 3))
   fates = row.map(cell => cell.1)
-  pieces = cut_off_pieces(Shape { rows: 1, columns: row.size }, plots, fates)
+  is_dam = List.filled(row.size, false)
+  moves = Moves { shape: Shape { rows: 1, columns: row.size }, mover: :walker(is_dam) }
+  pieces = cut_off_pieces(moves, plots, fates)
   for plot, account in accounts(plots, fates) {
     expect pieces.sum(piece => piece.cells_by_plot.get(plot) else 0) == account.newly_cut_off
   }
@@ -45,7 +50,8 @@ test "a piece of cut off land may span plots, and ends at a corner" {
     :newly_flooded,
     :newly_cut_off,
   ]
-  expect cut_off_pieces(Shape { rows: 2, columns: 3 }, [1, 2, 2, 1, 2, 2], fates) == [
+  site = drawn_site(["000", "S00"])
+  expect cut_off_pieces(site.walking(), [1, 2, 2, 1, 2, 2], fates) == [
     Piece { first_cell: 0, cells_by_plot: Map.of_pairs([(1, 1), (2, 1)]) },
     Piece { first_cell: 5, cells_by_plot: Map.of_pairs([(2, 1)]) },
   ]

@@ -132,9 +132,9 @@ fn run_report(flood: Flood, plots: [Int], report: Report, add: fn([u8]) fails io
       and unit == report.cell_area
   }
 
-  claim before land_report.write_cut_off(shape, owners, used, unit, _) {
+  claim before land_report.write_cut_off(moves, owners, used, unit, _) {
     are_fates_of(flood, report.present, report.level, report.access, used)
-      and shape == flood.site.shape
+      and moves == flood.site.walking()
       and owners == plots
       and unit == report.cell_area
   }
@@ -160,7 +160,7 @@ fn run_report(flood: Flood, plots: [Int], report: Report, add: fn([u8]) fails io
 
   fates = land.fates(flood, raising)
   land_report.write_plots(plots, fates, area, add)
-  land_report.write_cut_off(flood.site.shape, plots, fates, area, add)
+  land_report.write_cut_off(flood.site.walking(), plots, fates, area, add)
   0
 }
 

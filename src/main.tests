@@ -356,12 +356,11 @@ test "a hill that only touches a dam at a corner is cut off" with scenarios {
   })
 }
 
-test "a slanting dam is no path across water, and is drawn as dam even where it's cut off"
-    with scenarios {
+test "a dam is drawn as dam even where it's cut off" with scenarios {
   with_tool(() => {
     write_file("heights", "9 9 9 9 9\n" + "9 0 0 0 9\n".repeat(3) + "9 9 9 9 9\n")
     write_file("plots", "1 1 1 1 1\n".repeat(5))
-    options = "--dam 1,1:3,3 --start 4,2 --level 5"
+    options = "--dam 3,3 --start 4,2 --level 5"
     run = run_command("report heights plots {options}")
     expect table_rows(run, "Dry land newly cut off from access") == ["3,3 1 1 of plot 1"]
     expect run_command("map heights {options}").stdout.lines()[2] == ". + # + ."

@@ -1,22 +1,23 @@
-// Finds the cells that are joined to one another through cell edges.
-import ./grid { Cell, Shape }
+// Finds the cells that are joined to one another, for water or for someone on foot.
+import ./grid { Cell }
+import ./moves { Moves }
 import ./routes
 
-pub spec fn is_joined(shape: Shape, is_open: [Bool], seeds: [Cell], cell: Cell) -> Bool {
-  any seed in seeds { routes.has_route(shape, is_open, seed, cell) }
+pub spec fn is_joined(moves: Moves, is_open: [Bool], seeds: [Cell], cell: Cell) -> Bool {
+  any seed in seeds { routes.has_route(moves, is_open, seed, cell) }
 }
 
 // Closes every open cell that has a route from a seed, and returns those cells. It takes time for
 // just that region, so a caller can split a whole grid by removing one region after another.
-pub fn remove_region(shape: Shape, edit is_open: List<Bool>, seeds: [Cell]) -> List<Cell> {
-  require is_open.size == shape.cell_count()
+pub fn remove_region(moves: Moves, edit is_open: List<Bool>, seeds: [Cell]) -> List<Cell> {
+  require is_open.size == moves.shape.cell_count()
   claim is_open.size == old is_open.size
   claim every cell, was_open in old is_open {
-    is_open[cell] == (was_open and not is_joined(shape, old is_open, seeds, cell))
+    is_open[cell] == (was_open and not is_joined(moves, old is_open, seeds, cell))
   }
 
   claim every cell: Cell {
-    result.has(cell) == is_joined(shape, old is_open, seeds, cell)
+    result.has(cell) == is_joined(moves, old is_open, seeds, cell)
   }
 
   claim result.all_distinct(cell => cell)
@@ -24,10 +25,10 @@ pub fn remove_region(shape: Shape, edit is_open: List<Bool>, seeds: [Cell]) -> L
 
   var region = List<Cell>()
   for seed in seeds {
-    invariant is_removed(shape, old is_open, is_open, seeds, region)
+    invariant is_removed(moves, old is_open, is_open, seeds, region)
 
     if not is_open[seed] { continue }
-    proof routes.start_route(shape, old is_open, seed)
+    proof routes.start_route(moves, old is_open, seed)
     is_open[seed] = false
     region.push(seed)
   }
@@ -35,21 +36,21 @@ pub fn remove_region(shape: Shape, edit is_open: List<Bool>, seeds: [Cell]) -> L
   var visited: Size = 0
   while visited < region.size {
     decreases region.size - visited + is_open.count(each => each)
-    invariant is_removed(shape, old is_open, is_open, seeds, region) and visited <= region.size
-    invariant every i in 0..visited { is_shut_in(shape, is_open, region[i]) }
+    invariant is_removed(moves, old is_open, is_open, seeds, region) and visited <= region.size
+    invariant every i in 0..visited { is_shut_in(moves, is_open, region[i]) }
 
     cell = region[visited]
-    sides = shape.neighbors(cell)
+    sides = moves.next_cells(cell)
     for at, side in sides {
-      invariant is_removed(shape, old is_open, is_open, seeds, region)
-      invariant every i in 0..visited { is_shut_in(shape, is_open, region[i]) }
+      invariant is_removed(moves, old is_open, is_open, seeds, region)
+      invariant every i in 0..visited { is_shut_in(moves, is_open, region[i]) }
       invariant every i in 0..at {
         if sides[i] is some(done) { not is_open[done] }
       }
 
       next = side else continue
       if not is_open[next] { continue }
-      proof neighbor_is_joined(shape, old is_open, seeds, cell, next)
+      proof neighbor_is_joined(moves, old is_open, seeds, cell, next)
       is_open[next] = false
       region.push(next)
     }
@@ -57,13 +58,13 @@ pub fn remove_region(shape: Shape, edit is_open: List<Bool>, seeds: [Cell]) -> L
     visited += 1
   }
 
-  proof nothing_joined_is_left(shape, old is_open, is_open, seeds)
+  proof nothing_joined_is_left(moves, old is_open, is_open, seeds)
   region
 }
 
 // What's left of some ground once whole regions have been removed from it.
-pub spec fn is_remainder(shape: Shape, ground: [Bool], left: [Bool]) -> Bool {
-  routes.is_closed(shape, ground, left) and every cell, is_left in left {
+pub spec fn is_remainder(moves: Moves, ground: [Bool], left: [Bool]) -> Bool {
+  routes.is_closed(moves, ground, left) and every cell, is_left in left {
     if is_left { ground[cell] }
   }
 }
@@ -71,42 +72,42 @@ pub spec fn is_remainder(shape: Shape, ground: [Bool], left: [Bool]) -> Bool {
 // A region that's removed from a remainder is a whole region of the ground, so it doesn't matter
 // which were removed before it.
 pub proof fn removes_whole_region(
-  shape: Shape,
+  moves: Moves,
   ground: [Bool],
   before: [Bool],
   after: [Bool],
   seed: Cell,
 ) {
-  require is_remainder(shape, ground, before) and after.size == before.size and seed < before.size
+  require is_remainder(moves, ground, before) and after.size == before.size and seed < before.size
   require every cell, was_left in before {
-    after[cell] == (was_left and not is_joined(shape, before, [seed], cell))
+    after[cell] == (was_left and not is_joined(moves, before, [seed], cell))
   }
 
-  claim is_remainder(shape, ground, after)
+  claim is_remainder(moves, ground, after)
   claim every cell: Cell {
-    is_joined(shape, before, [seed], cell)
-      == (before[seed] and routes.has_route(shape, ground, seed, cell))
+    is_joined(moves, before, [seed], cell)
+      == (before[seed] and routes.has_route(moves, ground, seed, cell))
   }
 
   prove every cell: Cell {
-    routes.has_route(shape, before, seed, cell)
-      == (before[seed] and routes.has_route(shape, ground, seed, cell))
+    routes.has_route(moves, before, seed, cell)
+      == (before[seed] and routes.has_route(moves, ground, seed, cell))
   } by {
     // A route in the remainder is one in the ground, and one in the ground can't leave the
     // remainder.
-    if routes.has_route(shape, before, seed, cell) {
-      routes.opening_keeps_route(shape, before, ground, seed, cell)
-    } else if before[seed] and routes.has_route(shape, ground, seed, cell) {
-      routes.route_stays_open(shape, ground, before, seed, cell)
+    if routes.has_route(moves, before, seed, cell) {
+      routes.opening_keeps_route(moves, before, ground, seed, cell)
+    } else if before[seed] and routes.has_route(moves, ground, seed, cell) {
+      routes.route_stays_open(moves, ground, before, seed, cell)
     }
   }
 
   prove every a in 0..after.size {
     every b in 0..after.size {
-      if after[a] and ground[b] and shape.share_edge(a, b) { after[b] }
+      if after[a] and ground[b] and moves.allows(a, b) { after[b] }
     }
   } by {
-    if routes.has_route(shape, before, seed, b) { routes.extend_route(shape, before, seed, b, a) }
+    if routes.has_route(moves, before, seed, b) { routes.extend_route(moves, before, seed, b, a) }
   }
 }
 
@@ -130,7 +131,7 @@ pub proof fn sum_over_cells(cells: [Cell], count: Size, amount: fn(Cell) -> Int)
 
 // The region lists the cells that have been closed, and all of them are joined to a seed.
 spec fn is_removed(
-  shape: Shape,
+  moves: Moves,
   was_open: [Bool],
   is_open: [Bool],
   seeds: [Cell],
@@ -139,35 +140,35 @@ spec fn is_removed(
   is_open.size == was_open.size
     and region.all_distinct(cell => cell)
     and (every cell in region {
-      cell < is_open.size and not is_open[cell] and is_joined(shape, was_open, seeds, cell)
+      cell < is_open.size and not is_open[cell] and is_joined(moves, was_open, seeds, cell)
     })
     and (every cell in 0..is_open.size { is_open[cell] == was_open[cell] or region.has(cell) })
 }
 
-spec fn is_shut_in(shape: Shape, is_open: [Bool], cell: Cell) -> Bool {
+spec fn is_shut_in(moves: Moves, is_open: [Bool], cell: Cell) -> Bool {
   every next in 0..is_open.size {
-    if shape.share_edge(cell, next) { not is_open[next] }
+    if moves.allows(cell, next) { not is_open[next] }
   }
 }
 
-proof fn neighbor_is_joined(shape: Shape, is_open: [Bool], seeds: [Cell], cell: Cell, next: Cell) {
-  require is_joined(shape, is_open, seeds, cell)
-  require shape.share_edge(cell, next) and next < is_open.size and is_open[next]
-  claim is_joined(shape, is_open, seeds, next)
+proof fn neighbor_is_joined(moves: Moves, is_open: [Bool], seeds: [Cell], cell: Cell, next: Cell) {
+  require is_joined(moves, is_open, seeds, cell)
+  require moves.allows(cell, next) and next < is_open.size and is_open[next]
+  claim is_joined(moves, is_open, seeds, next)
 
-  if seeds.first_where(seed => routes.has_route(shape, is_open, seed, cell)) is some(seed) {
-    routes.extend_route(shape, is_open, seed, cell, next)
+  if seeds.first_where(seed => routes.has_route(moves, is_open, seed, cell)) is some(seed) {
+    routes.extend_route(moves, is_open, seed, cell, next)
   }
 }
 
-proof fn nothing_joined_is_left(shape: Shape, was_open: [Bool], is_open: [Bool], seeds: [Cell]) {
-  require is_open.size == was_open.size and is_open.size == shape.cell_count()
+proof fn nothing_joined_is_left(moves: Moves, was_open: [Bool], is_open: [Bool], seeds: [Cell]) {
+  require is_open.size == was_open.size and is_open.size == moves.shape.cell_count()
   require every seed in seeds { seed < is_open.size and not is_open[seed] }
   require every cell in 0..is_open.size {
-    if was_open[cell] and not is_open[cell] { is_shut_in(shape, is_open, cell) }
+    if was_open[cell] and not is_open[cell] { is_shut_in(moves, is_open, cell) }
   }
 
   claim every cell in 0..is_open.size {
-    if is_joined(shape, was_open, seeds, cell) { not is_open[cell] }
+    if is_joined(moves, was_open, seeds, cell) { not is_open[cell] }
   }
 }

@@ -1,5 +1,6 @@
 // The site of a reservoir, and the rule for what floods there.
 import ./grid { Cell, Shape }
+import ./moves { Moves }
 import ./routes
 
 pub data Site { shape: Shape, heights: List<Int>, is_dam: List<Bool>, start: Cell }
@@ -7,6 +8,9 @@ pub data Site { shape: Shape, heights: List<Int>, is_dam: List<Bool>, start: Cel
     and is_dam.size == heights.size
     and start < heights.size
     and not is_dam[start]
+
+pub fn Site.flowing(self) -> Moves { Moves { shape: @shape, mover: :water } }
+pub fn Site.walking(self) -> Moves { Moves { shape: @shape, mover: :walker(@is_dam) } }
 
 // For each cell, whether water at this level could stand on it, if it got there.
 pub spec fn Site.low_ground(self, level: Int) -> [Bool] {
@@ -20,7 +24,7 @@ pub spec fn Site.low_ground(self, level: Int) -> [Bool] {
 
 // The rule itself: a cell floods if there's a route to it from the start, over low ground.
 pub spec fn Site.floods(self, cell: Cell, level: Int) -> Bool {
-  routes.has_route(@shape, @low_ground(level), @start, cell)
+  routes.has_route(@flowing(), @low_ground(level), @start, cell)
 }
 
 pub spec fn Site.escapes(self, level: Int) -> Bool {
@@ -33,7 +37,7 @@ pub proof fn raising_dries_nothing(site: Site, cell: Cell, level: Int, higher: I
 
   // Ground that was low enough still is, so the same route serves.
   routes.opening_keeps_route(
-    site.shape,
+    site.flowing(),
     site.low_ground(level),
     site.low_ground(higher),
     site.start,

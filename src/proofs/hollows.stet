@@ -16,7 +16,7 @@ spec fn sunken_ground(flood: Flood) -> [Bool] {
 
 // Each sunken cell is either still unlisted, or in a listed hollow.
 spec fn is_listing(flood: Flood, is_unlisted: [Bool], hollows: [Hollow]) -> Bool {
-  regions.is_remainder(flood.site.shape, sunken_ground(flood), is_unlisted)
+  regions.is_remainder(flood.site.flowing(), sunken_ground(flood), is_unlisted)
     and (every hollow in hollows {
       hollow.bottom < is_unlisted.size and not is_unlisted[hollow.bottom]
     })
@@ -36,9 +36,9 @@ proof fn sunken_cells_join_together(flood: Flood, from: Cell, level: Int, cell: 
     and flood.join_levels[from] == level
     and site.heights[from] < level
 
-  claim routes.has_route(site.shape, sunken_ground(flood), from, cell)
-    == routes.has_route(site.shape, site.low_ground(level), from, cell)
-  claim if routes.has_route(site.shape, sunken_ground(flood), from, cell) {
+  claim routes.has_route(site.flowing(), sunken_ground(flood), from, cell)
+    == routes.has_route(site.flowing(), site.low_ground(level), from, cell)
+  claim if routes.has_route(site.flowing(), sunken_ground(flood), from, cell) {
     flood.join_levels[cell] == level
   }
 
@@ -48,15 +48,15 @@ proof fn sunken_cells_join_together(flood: Flood, from: Cell, level: Int, cell: 
     if is_together { site.floods(other, level + 1) and not site.is_dam[other] }
   }
 
-  prove routes.is_closed(site.shape, site.low_ground(level), together)
+  prove routes.is_closed(site.flowing(), site.low_ground(level), together)
 
   // A route of either kind stays among those cells, so it's a route of the other kind too.
-  if routes.has_route(site.shape, sunken_ground(flood), from, cell) {
-    routes.route_stays_open(site.shape, sunken_ground(flood), together, from, cell)
-    routes.opening_keeps_route(site.shape, together, site.low_ground(level), from, cell)
-  } else if routes.has_route(site.shape, site.low_ground(level), from, cell) {
-    routes.route_stays_open(site.shape, site.low_ground(level), together, from, cell)
-    routes.opening_keeps_route(site.shape, together, sunken_ground(flood), from, cell)
+  if routes.has_route(site.flowing(), sunken_ground(flood), from, cell) {
+    routes.route_stays_open(site.flowing(), sunken_ground(flood), together, from, cell)
+    routes.opening_keeps_route(site.flowing(), together, site.low_ground(level), from, cell)
+  } else if routes.has_route(site.flowing(), site.low_ground(level), from, cell) {
+    routes.route_stays_open(site.flowing(), site.low_ground(level), together, from, cell)
+    routes.opening_keeps_route(site.flowing(), together, sunken_ground(flood), from, cell)
   }
 }
 
@@ -67,7 +67,7 @@ proof fn region_is_hollow(flood: Flood, spill: Spill, cells: [Cell], hollow: Hol
     and hollow.pass == spill.pass
     and hollow.join_level == site.heights[spill.pass]
   require every cell: Cell {
-    cells.has(cell) == routes.has_route(site.shape, sunken_ground(flood), spill.into, cell)
+    cells.has(cell) == routes.has_route(site.flowing(), sunken_ground(flood), spill.into, cell)
   }
 
   require cells.has(hollow.bottom) and every cell in cells {
@@ -81,7 +81,13 @@ proof fn region_is_hollow(flood: Flood, spill: Spill, cells: [Cell], hollow: Hol
   sunken_cells_join_together(flood, spill.into, level, hollow.bottom)
   prove every cell: Cell { cells.has(cell) == hollow.has(site, cell) } by {
     sunken_cells_join_together(flood, spill.into, level, cell)
-    routes.route_joins_regions(site.shape, site.low_ground(level), spill.into, hollow.bottom, cell)
+    routes.route_joins_regions(
+      site.flowing(),
+      site.low_ground(level),
+      spill.into,
+      hollow.bottom,
+      cell,
+    )
   }
 
   prove every cell in 0..site.heights.size {
@@ -91,7 +97,7 @@ proof fn region_is_hollow(flood: Flood, spill: Spill, cells: [Cell], hollow: Hol
     join_level_decides(flood, cell, level)
   }
 
-  routes.start_route(site.shape, sunken_ground(flood), spill.into)
+  routes.start_route(site.flowing(), sunken_ground(flood), spill.into)
 }
 
 proof fn cells_measure_hollow(site: Site, cells: [Cell], hollow: Hollow) {
@@ -132,9 +138,15 @@ proof fn none_is_left_out(flood: Flood, is_unlisted: [Bool], hollows: [Hollow], 
     join_level_decides(flood, cell, join_level + 1)
     if flood.spills.first_where(spill => feeds(site, spill, cell, join_level)) is some(spill) {
       sunken_cells_join_together(flood, spill.into, join_level, cell)
-      routes.route_reverses(site.shape, sunken_ground(flood), spill.into, cell)
+      routes.route_reverses(site.flowing(), sunken_ground(flood), spill.into, cell)
       if is_unlisted[cell] {
-        routes.route_stays_inside(site.shape, sunken_ground(flood), is_unlisted, cell, spill.into)
+        routes.route_stays_inside(
+          site.flowing(),
+          sunken_ground(flood),
+          is_unlisted,
+          cell,
+          spill.into,
+        )
       }
     }
 
