@@ -571,6 +571,22 @@ test "generated studies often have a second road that matters, and each kind of 
   expect with_second_road >= 20 and with_old_island >= 15 and with_new_island >= 20
 }
 
+test "generated studies often have a gap that lets water escape, or one that doesn't" {
+  var escaping = 0, held = 0
+  for seed in 0..200 {
+    Study { site, proposed, .. } = random_study(u32(seed))
+    if not site.heights.has(site.no_data) { continue }
+    filled_in = site.heights.map(height => if height == site.no_data { 29 } else { height })
+    if model.stored(site, proposed) is not none {
+      held += 1
+    } else if model.stored(Site { ..site, heights: filled_in }, proposed) is not none {
+      escaping += 1
+    }
+  }
+
+  expect escaping >= 15 and held >= 15
+}
+
 test "a reader that goes away ends the tool with 141" with scenarios {
   with_tool(() => {
     process = start_command("joins heights {valley}")

@@ -26,9 +26,15 @@ fn grow(columns: Int, path: [Int], is_open: [Bool], is_source: fn(Int) -> Bool) 
   marked
 }
 
+fn is_gap(site: Site, cell: Int) -> Bool {
+  not site.is_dam[cell] and site.heights[cell] == site.no_data
+}
+
 pub fn wet_cells(site: Site, level: Int) -> List<Bool> {
-  is_low =
-    List.filled_by(site.heights.size, cell => site.heights[cell] < level and not site.is_dam[cell])
+  is_low = List.filled_by(
+    site.heights.size,
+    cell => site.heights[cell] < level and not site.is_dam[cell] and not is_gap(site, cell),
+  )
   grow(site.shape.columns, [], is_low, cell => cell == site.start)
 }
 
@@ -40,12 +46,18 @@ pub fn is_outermost(site: Site, cell: Int) -> Bool {
     or (cell + 1) % columns == 0
 }
 
+fn is_exit(site: Site, cell: Int) -> Bool {
+  columns = site.shape.columns
+  is_outermost(site, cell)
+    or [cell - columns, cell - 1, cell + 1, cell + columns].any(side => is_gap(site, side))
+}
+
 // The flooded cells and the sum of their depths, or none if water escapes.
 pub fn stored(site: Site, level: Int) -> (Int, Int)? {
   var cells = 0, volume = 0
   for cell, is_wet in wet_cells(site, level) {
     if not is_wet { continue }
-    if is_outermost(site, cell) { return none }
+    if is_exit(site, cell) { return none }
     cells += 1
     volume += level - site.heights[cell]
   }
@@ -102,9 +114,7 @@ pub fn last_dry_levels(site: Site) -> List<Int?> {
 pub fn escape_notice(site: Site) -> Text? {
   var exits = List<(Int, Int, Int)>()
   for cell, join in last_dry_levels(site) {
-    if join is some(level) and is_outermost(site, cell) {
-      exits.push((level, site.heights[cell], cell))
-    }
+    if join is some(level) and is_exit(site, cell) { exits.push((level, site.heights[cell], cell)) }
   }
 
   (level, _, cell) = try exits.sorted().first()
@@ -212,7 +222,10 @@ fn flooding_order(site: Site) -> List<Int> {
     order.push(cell)
     shore.retain(other => other != cell)
     for next, is_dam in site.is_dam {
-      if share_edge(columns, cell, next) and not is_dam and not order.has(next) {
+      if share_edge(columns, cell, next)
+          and not is_dam
+          and not is_gap(site, next)
+          and not order.has(next) {
         shore.push_unique(next)
       }
     }
@@ -259,7 +272,7 @@ pub fn map_rows(study: Study) -> List<Text> {
   Change { was_wet, is_wet, had_access, has_access } = change(study)
   symbols = List.filled_by(is_wet.size, cell => {
     if study.site.is_dam[cell] { return "#" }
-    if is_wet[cell] and is_outermost(study.site, cell) { return "!" }
+    if is_wet[cell] and is_exit(study.site, cell) { return "!" }
     if is_wet[cell] {
       return if was_wet[cell] { "~" } else { "+" }
     }
@@ -273,7 +286,15 @@ pub fn map_rows(study: Study) -> List<Text> {
 pub fn join_rows(site: Site) -> List<Text> {
   var labels = List<Text>()
   for cell, join in last_dry_levels(site) {
-    labels.push(if site.is_dam[cell] { "#" } else { join.map(level => "{level}") else "-" })
+    labels.push(
+      if site.is_dam[cell] {
+        "#"
+      } else if is_gap(site, cell) {
+        "?"
+      } else {
+        join.map(level => "{level}") else "-"
+      }
+    )
   }
 
   labels.chunks(site.shape.columns).map(row => row.join(" "))

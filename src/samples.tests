@@ -14,6 +14,25 @@ pub fn drawn_site(rows: [Str]) -> Site {
   }
 }
 
+// One site in three gets a few unsurveyed cells. Those in the middle mostly let water escape, so
+// half of these sites only have them on the rim and the dam.
+fn with_gaps(take site: Site, edit rng: random.Rng) -> Site {
+  if rng.below(3) != 0 { return site }
+  is_anywhere = rng.below(2) == 0
+  places = List
+    .filled_by(site.heights.size, cell => cell)
+    .filter(
+      cell => cell != site.start
+        and (is_anywhere or site.shape.is_on_rim(cell) or site.is_dam[cell])
+    )
+  var heights = site.heights
+  for _ in 0..=rng.below(4) {
+    if rng.choice(places) is some(cell) { heights[cell] = site.no_data }
+  }
+
+  Site { ..site, heights }
+}
+
 // A small site with few heights, so that ties are common. Most have a high rim, to hold some water.
 pub fn random_site(seed: u32) -> Site {
   var rng = random.new(seed)
@@ -26,7 +45,7 @@ pub fn random_site(seed: u32) -> Site {
     cell => min(rng.below(8), rng.below(8)) - 2 + if shape.is_on_rim(cell) { rim_lift } else { 0 },
   )
   is_dam = List.filled_by(count, cell => cell != start and rng.below(8) == 0)
-  Site { shape, heights, is_dam, start }
+  with_gaps(Site { shape, heights, is_dam, start }, edit rng)
 }
 
 // A site that holds water up to level 5 or so, and then has many islands and hollows.
@@ -42,7 +61,7 @@ pub fn random_basin(seed: u32) -> Site {
 
   heights[start] = rng.between(-1, 1)
   is_dam = List.filled_by(heights.size, cell => cell != start and rng.below(16) == 0)
-  Site { shape, heights, is_dam, start }
+  with_gaps(Site { shape, heights, is_dam, start }, edit rng)
 }
 
 // All that a user gives the command.
@@ -64,7 +83,7 @@ pub fn random_study(seed: u32) -> Study {
   proposed = present + rng.below(4)
   dry = List
     .filled_by(site.heights.size, cell => cell)
-    .filter(cell => site.heights[cell] >= present)
+    .filter(cell => site.heights[cell] >= present or site.heights[cell] == site.no_data)
   hilltops = dry.filter(cell => site.heights[cell] >= proposed and not site.shape.is_on_rim(cell))
   var roads = List<Cell>()
   for _ in 0..rng.below(5) {

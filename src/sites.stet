@@ -3,7 +3,15 @@ import ./grid { Cell, Shape }
 import ./moves { Moves }
 import ./routes
 
-pub data Site { shape: Shape, heights: List<Int>, is_dam: List<Bool>, start: Cell }
+pub const usual_no_data = -9999
+
+pub data Site {
+  shape: Shape,
+  heights: List<Int>,
+  no_data: Int = usual_no_data,  // The survey writes this where it has no height.
+  is_dam: List<Bool>,
+  start: Cell,
+}
   where heights.size == shape.cell_count()
     and is_dam.size == heights.size
     and start < heights.size

@@ -17,6 +17,16 @@ spec fn depth(site: Site, cell: Size, level: Int) -> Int {
   if site.floods(cell, level) { level - site.heights[cell] } else { 0 }
 }
 
+spec fn is_on_known_ground(site: Site, level: Int) -> Bool {
+  every wet in 0..site.heights.size {
+    every cell, height in site.heights {
+      if site.floods(wet, level) and height == site.no_data {
+        cell != wet and (site.is_dam[cell] or not site.shape.share_edge(wet, cell))
+      }
+    }
+  }
+}
+
 // A cell of the reservoir's bed.
 data Ground { join_level: Int, height: Int }
 
@@ -49,6 +59,10 @@ pub fn Curve.at(self, level: Int) -> Storage {
   claim if result is :held(cells, volume) {
     cells == flooded_cells(@site, level) and volume == water_volume(@site, level)
   }
+
+  // A volume is only given if all the ground under the water was surveyed, and so was all that
+  // holds it in, apart from the dam.
+  claim if result is :held(_, _) { is_on_known_ground(@site, level) }
 
   if @outlet is some(outlet) and outlet.level < level { return :escapes }
   cells = @bed.partition_point(ground => ground.join_level < level)
