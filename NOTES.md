@@ -1,14 +1,12 @@
 # Notes
 
 ## Open questions
-SPEC.md is silent on these, and each can change who is paid. Each is followed by what the program does today.
-
-- **Does any number mean "no data"?** No. A height of -9999 is a deep hole: one such cell under the example's lake takes its volume at 106 from 91 to 10191. Plot 0 or plot -9999 is listed like any other. The alternative is an option that names such a number, and refuses it or treats it as unsurveyed.
+None.
 
 ## Rules that must always hold
-1. Ground floods when, and only when, water has a path to it from the starting cell, through cell edges, over ground below the level, and not through the dam.
+1. Ground floods when, and only when, water has a path to it from the starting cell, through cell edges, over surveyed ground below the level, and not through the dam.
 2. The storage at a level is exactly the water that stands over the flooded cells. Nothing is rounded.
-3. A level at which water would escape the surveyed grid is flagged, and given no volume.
+3. A level is flagged, and given no volume, exactly when its water covers a cell on the rim or beside an unsurveyed cell.
 4. Each plot's flooded and dry cells add up to its total, and no cell is counted for another plot.
 5. Land is newly cut off when, and only when, it stays dry, had access before the raising, and has none after it.
 6. Raising the water never dries a cell, lowers the storage or gives land access.
@@ -16,13 +14,14 @@ SPEC.md is silent on these, and each can change who is paid. Each is followed by
 8. Each hollow is listed once, at the level above which it joins.
 9. The pieces of cut off land add up to each plot's newly cut off area, and the map agrees with the report on every cell that's off the dam.
 10. Land with a dry walk to a point of access, along a dam at any angle or not, is never called cut off.
+11. The number that marks unsurveyed cells never enters a volume.
 
 ## Other rules
 - Access is a walk over dry cells, through cell edges, to the rim of the grid. If `--access` names the cells where roads come in, only those count.
 - Every dam is a path, and its cells count as dry land of their plots. A walk may also step between any two dam cells that touch at a corner, even cells of different dams. Pieces of cut off land are joined in the same way. No other corner joins land, and none lets water through.
 - The dam is as tall as any level needs. Water can go round its ends, but never over it.
 - Ground exactly at the water level is dry and can be walked on, and a pass at that height holds the water back.
-- Water has escaped as soon as it covers a cell on the rim, even where a river comes in. Such a level gets no plot areas either.
+- Water has escaped as soon as it covers a cell on the rim, even where a river comes in, or one that shares an edge with an unsurveyed cell. Such a level gets no plot areas either.
 - "Newly" means since the level given by `--present`, or without it, since the valley was dry.
 - If the starting cell isn't the lake's lowest, storage is listed only above its height, and the deeper part of the lake is listed as a hollow.
 - The storage table has no limit on its rows, even for levels that escape. Only `--step` shortens it.
@@ -30,13 +29,13 @@ SPEC.md is silent on these, and each can change who is paid. Each is followed by
 - Each line of a grid file may end with LF, CR LF or CR. A blank line is refused, unless it's at the end of the file.
 - Each comma or tab ends a cell, and an empty cell is refused, so tabs can't be used to indent or pad a row. Tabs and spaces at the end of a row are ignored.
 - `--level` and `--present` have to be above the starting cell, and `--present` can't be above `--level`. They may be equal.
-- The start, the dam's points and the `--access` cells have to be inside the grid. The start can't be on the dam, and an `--access` cell can't be under water at the present level. One that the raising floods gives no more access.
+- The start, the dam's points and the `--access` cells have to be inside the grid. The start can't be on the dam or unsurveyed, and an `--access` cell can't be under water at the present level. One that the raising floods gives no more access.
 - A slanting dam takes the nearest cell in each row or column. A tie goes to the higher number, whichever end is given first.
 - Dry land that had no access before the raising is shown as already cut off, and never as newly cut off.
 - A hollow is ground, joined through edges, that's lower than the level at which it joins. That includes ground beside the starting cell and below it. Of equal passes, the one that the flood reaches first is named, and of equal bottoms, the first in reading order.
 - Among cells that join at the same level, the flood always goes on to the first in reading order that's beside it. Hollows that join at the same level are listed as it reaches their passes, and those behind one pass go above, left, right, below.
 - Hollows are listed up to the proposed level. Those that join just as water escapes are flagged and get no figures, and later ones aren't listed.
-- Of the rim cells that flood first, the lowest is named as the place where water escapes, and of equal ones, the first in reading order.
+- Of the cells on the rim or beside an unsurveyed cell that flood first, the lowest is named as the place where water escapes, and of equal ones, the first in reading order.
 - A piece of cut off land is named by its first cell in reading order.
 - `map` draws the dam's cells as dam, even those that the report counts as cut off.
 - `map` draws a level that escapes, so that the leak can be found, and warns that more land may flood.

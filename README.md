@@ -59,7 +59,7 @@ $ tmp/floodledger map example/heights.txt --dam 3,9:7,9 --start 5,8 --present 10
 o already cut off   X newly cut off   . other dry land
 ```
 
-`joins` prints the level above which each cell floods. `#` is the dam, and `-` is land that it shuts off. The last two lines go to standard error, and are left out if the dam encloses the water.
+`joins` prints the level above which each cell floods. `#` is the dam, `?` is an unsurveyed cell, and `-` is land that they shut off. The last two lines go to standard error, and are left out if the dam encloses the water.
 
 ```
 $ tmp/floodledger joins example/heights.txt --dam 3,9:7,9 --start 5,8
@@ -92,7 +92,9 @@ Only `--dam` and `--access` can be repeated. Any other option is refused if it's
 
 The heights are taken to show the lake's bed, so a `--present` at the starting cell's height is refused. If they show its surface, give a `--present` that's one higher. That has two limits: joined shore at the surface's height counts as already flooded, and volumes leave out the water beneath the surface.
 
-Water escapes when it covers a cell on the rim of the grid. Such a level is marked `ESCAPES`, and gets no volume and no plot areas.
+A height of -9999 marks an unsurveyed cell, unless the cell is on the dam. It never floods, no water passes through it, and it can't be the start. Otherwise it's ordinary dry land: it counts for its plot, and can be walked on or cut off. It doesn't make the cells beside it points of access. No plot number has a special meaning.
+
+Water escapes when it covers a cell on the rim of the grid, or one that shares an edge with an unsurveyed cell. Such a level is marked `ESCAPES`, and gets no volume and no plot areas.
 
 It exits with 0 when it's done, 1 if water escapes at the proposed level, 2 if the input is refused, 3 if output was lost, and 141 if its reader closed the pipe. A report on 25 million cells took about 13 seconds and 1.5 GB.
 

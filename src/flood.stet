@@ -6,12 +6,12 @@ import ./sites { Site, raising_dries_nothing }
 // Water that tops a pass, and runs down into the lower cell beside it.
 pub data Spill { pass: Cell, into: Cell }
 
-// The cell on the rim that water reaches first, and the highest level at which it doesn't.
+// The exit that water reaches first, and the highest level at which it doesn't.
 pub data Outlet { cell: Cell, level: Int }
 
 pub type Flood {
   pub readonly site: Site,
-  // A cell is flooded at every level above this one. It's none if the dam keeps the cell dry.
+  // A cell is flooded at every level above this one. It's none if water never gets to it.
   pub readonly join_levels: List<Int?>,
   pub readonly spills: List<Spill>,  // These are in the order in which they happen.
 }
@@ -54,11 +54,11 @@ pub fn Flood.new(take site: Site) -> Flood {
 
       invariant has_spilled(site, join_levels, spills, level)
       invariant every i in 0..at {
-        if sides[i] is some(done) { site.is_dam[done] or join_levels[done] is not none }
+        if sides[i] is some(done) { not site.can_flood(done) or join_levels[done] is not none }
       }
 
       next = side else continue
-      if site.is_dam[next] or join_levels[next] is not none { continue }
+      if not site.can_flood(next) or join_levels[next] is not none { continue }
       next_level = max(level, site.heights[next])
       proof water_crosses_edge(site, cell, level, next)
       proof water_runs_down(site, join_levels, spills, cell, level, next)
@@ -81,8 +81,7 @@ pub fn Flood.covers(self, cell: Cell, level: Int) -> Bool {
   @join_levels[cell] is some(join_level) and join_level < level
 }
 
-// Returns none if the dam closes the water in. Of the rim cells that join first, it names the
-// lowest.
+// Returns none if the dam closes the water in. Of the exits that join first, it names the lowest.
 pub fn Flood.outlet(self) -> Outlet? {
   claim every level: Int {
     @site.escapes(level) == (result is some(outlet) and outlet.level < level)
@@ -90,10 +89,10 @@ pub fn Flood.outlet(self) -> Outlet? {
 
   // Water really leaves at the cell that's named, and at no lower one.
   claim if result is some(outlet) {
-    @site.shape.is_on_rim(outlet.cell)
+    @site.is_exit(outlet.cell)
       and @site.floods(outlet.cell, outlet.level + 1)
       and every cell in 0..@join_levels.size {
-        if @site.shape.is_on_rim(cell) and @join_levels[cell] == outlet.level {
+        if @site.is_exit(cell) and @join_levels[cell] == outlet.level {
           @site.heights[outlet.cell] <= @site.heights[cell]
         }
       }
@@ -103,25 +102,24 @@ pub fn Flood.outlet(self) -> Outlet? {
   for cell, join_level in @join_levels {
     invariant if found is some(outlet) {
       outlet.cell < cell
-        and @site.shape.is_on_rim(outlet.cell)
+        and @site.is_exit(outlet.cell)
         and @join_levels[outlet.cell] == outlet.level
     }
 
     invariant every done in 0..cell {
-      if @site.shape.is_on_rim(done) and @join_levels[done] is some(join) {
+      if @site.is_exit(done) and @join_levels[done] is some(join) {
         found is some(outlet)
           and (outlet.level, @site.heights[outlet.cell]) <= (join, @site.heights[done])
       }
     }
 
     level = join_level else continue
-    if not @site.shape.is_on_rim(cell) { continue }
     if found is some(best)
         and (best.level, @site.heights[best.cell]) <= (level, @site.heights[cell]) {
       continue
     }
 
-    found = Outlet { cell, level }
+    if @site.is_exit(cell) { found = Outlet { cell, level } }
   }
 
   prove every level: Int {
@@ -152,7 +150,7 @@ spec fn is_reached(site: Site, join_levels: [Int?], cell: Cell) -> Bool {
 spec fn has_spread(site: Site, join_levels: [Int?], cell: Cell) -> Bool {
   level = join_levels[cell] else return true
   every next in 0..join_levels.size {
-    if site.shape.share_edge(cell, next) and not site.is_dam[next] {
+    if site.shape.share_edge(cell, next) and site.can_flood(next) {
       join_levels[next] is some(next_level) and next_level <= max(level, site.heights[next])
     }
   }
@@ -217,7 +215,7 @@ proof fn water_runs_down(
 ) {
   require join_levels.size == site.heights.size
     and site.shape.share_edge(cell, next)
-    and not site.is_dam[next]
+    and site.can_flood(next)
   require join_levels[cell] == level and is_spilled_into(site, join_levels, spills, cell)
   claim if site.heights[next] < level {
     routes.has_route(site.flowing(), site.low_ground(level), next, next)
@@ -235,7 +233,7 @@ proof fn water_runs_down(
 proof fn water_crosses_edge(site: Site, cell: Cell, level: Int, next: Cell) {
   require site.floods(cell, level + 1)
     and site.shape.share_edge(cell, next)
-    and not site.is_dam[next]
+    and site.can_flood(next)
   claim site.floods(next, max(level, site.heights[next]) + 1)
 
   higher = max(level, site.heights[next]) + 1

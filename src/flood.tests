@@ -46,3 +46,16 @@ test "a start on the rim is its own outlet, and a ring of dam has none" {
   expect Flood(drawn_site(["S9", "99"])).outlet() == Outlet { cell: 0, level: 0 }
   expect Flood(drawn_site(["0#0", "#S#", "0#0"])).outlet() is none
 }
+
+test "no water passes through an unsurveyed cell" { expect joins(["S1?0"]) == ["01--"] }
+
+test "water escapes at an unsurveyed cell's edge, and not at its corner" {
+  expect Flood(drawn_site(["99999", "9S599", "96?99", "99999"])).outlet()
+    == Outlet { cell: 7, level: 5 }
+}
+
+test "a cell beside an unsurveyed one ties with rim cells by height, and then by reading order" {
+  expect Flood(drawn_site(["994999", "9S43?9", "999999"])).outlet() == Outlet { cell: 9, level: 4 }
+  expect Flood(drawn_site(["993999", "9S43?9", "999999"])).outlet() == Outlet { cell: 2, level: 4 }
+  expect Flood(drawn_site(["999999", "9S43?9", "993999"])).outlet() == Outlet { cell: 9, level: 4 }
+}

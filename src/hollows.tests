@@ -37,6 +37,11 @@ test "a hollow that only joins after water has escaped isn't listed" {
   expect joined_by(Flood(drawn_site(["99999", "3S419", "99999"])), 9).is_empty()
 }
 
+test "a hollow beside an unsurveyed cell gets no figures" {
+  expect joined_by(Flood(drawn_site(["999999", "9S41?9", "999999"])), 9)
+    == [Hollow { join_level: 4, pass: 8, bottom: 9, storage: :escapes }]
+}
+
 test "storage grows by a layer of water, and by the hollows that join" (seed: u32) {
   site = random_site(seed)
   hollows = joined_by(Flood(site), 19)

@@ -33,6 +33,14 @@ test "the dam can be walked on" {
   expect fates(flood, raising)[12..14] == [:keeps_access, :keeps_access]
 }
 
+test "an unsurveyed cell can be walked on or cut off, and gives no access" {
+  for (row, fate) in [("9007?9", Fate.keeps_access), ("907?09", Fate.newly_cut_off)] {
+    flood = Flood(drawn_site(["999999", "9S0009", row, "900009", "999999"]))
+    raising = Raising { present: 0, proposed: 5, entrances: flood.site.shape.rim() }
+    expect fates(flood, raising)[15] == fate
+  }
+}
+
 type Coordinate = Int where 1 <= it <= 9
 
 test "all of a dam has access from a road on it, at any angle and round any bend" (

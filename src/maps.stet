@@ -18,7 +18,7 @@ pub fn write_join_levels<E>(flood: Flood, add: fn([u8]) fails E) {
 
 fn join_label(flood: Flood, cell: Cell) -> Text {
   if flood.join_levels[cell] is some(level) { return "{level}" }
-  if flood.site.is_dam[cell] { "#" } else { "-" }
+  if flood.site.is_dam[cell] { "#" } else if flood.site.is_unsurveyed(cell) { "?" } else { "-" }
 }
 
 pub fn write_fates<E>(flood: Flood, fates: [Fate], add: fn([u8]) fails E) {
@@ -35,7 +35,7 @@ pub fn write_fates<E>(flood: Flood, fates: [Fate], add: fn([u8]) fails E) {
 
 fn symbol(flood: Flood, fates: [Fate], cell: Cell) -> Str {
   if flood.site.is_dam[cell] { return "#" }
-  if fates[cell].is_flooded and flood.site.shape.is_on_rim(cell) { return "!" }
+  if fates[cell].is_flooded and flood.site.is_exit(cell) { return "!" }
   match fates[cell] {
     :already_flooded => "~"
     :newly_flooded => "+"

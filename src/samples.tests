@@ -3,12 +3,12 @@ import random
 import ./grid { Cell, Shape }
 import ./sites { Site }
 
-// Each digit is a height, # is the dam, and S is the start, whose height is 0.
+// Each digit is a height, # is the dam, ? is unsurveyed, and S is the start, whose height is 0.
 pub fn drawn_site(rows: [Str]) -> Site {
   cells = rows.join("").into_bytes()
   Site {
     shape: Shape { rows: rows.size, columns: rows[0].size },
-    heights: cells.map(cell => Int(cell.to_digit(10) else 0)),
+    heights: cells.map(cell => if cell == '?' { -9999 } else { Int(cell.to_digit(10) else 0) }),
     is_dam: cells.map(cell => cell == '#'),
     start: cells.find('S') else panic("a drawing has a start"),
   }

@@ -16,6 +16,30 @@ pub data Site {
     and is_dam.size == heights.size
     and start < heights.size
     and not is_dam[start]
+    and heights[start] != no_data
+
+// A cell on the dam is dam, whatever its height.
+pub fn Site.is_unsurveyed(self, cell: Cell) -> Bool {
+  require cell < @heights.size
+
+  @heights[cell] == @no_data and not @is_dam[cell]
+}
+
+pub fn Site.can_flood(self, cell: Cell) -> Bool {
+  require cell < @heights.size
+
+  not @is_dam[cell] and not @is_unsurveyed(cell)
+}
+
+// Water escapes if it covers an exit, since the ground on one of its sides is unknown.
+pub fn Site.is_exit(self, cell: Cell) -> Bool {
+  require cell < @heights.size
+  claim result
+    == (@shape.is_on_rim(cell)
+      or any other in 0..@heights.size { @shape.share_edge(cell, other) and @is_unsurveyed(other) })
+
+  @shape.neighbors(cell).any(side => if side is some(other) { @is_unsurveyed(other) } else { true })
+}
 
 pub fn Site.flowing(self) -> Moves { Moves { shape: @shape, mover: :water } }
 pub fn Site.walking(self) -> Moves { Moves { shape: @shape, mover: :walker(@is_dam) } }
@@ -25,9 +49,11 @@ pub spec fn Site.low_ground(self, level: Int) -> [Bool] {
   opaque
 
   claim result.size == @heights.size
-  claim every cell, is_low in result { is_low == (@heights[cell] < level and not @is_dam[cell]) }
+  claim every cell, is_low in result {
+    is_low == (@heights[cell] < level and @heights[cell] != @no_data and not @is_dam[cell])
+  }
 
-  range_list(0, @heights.size).map(cell => @heights[cell] < level and not @is_dam[cell])
+  range_list(0, @heights.size).map(cell => @heights[cell] < level and @can_flood(cell))
 }
 
 // The rule itself: a cell floods if there's a route to it from the start, over low ground.
@@ -36,7 +62,7 @@ pub spec fn Site.floods(self, cell: Cell, level: Int) -> Bool {
 }
 
 pub spec fn Site.escapes(self, level: Int) -> Bool {
-  any cell in 0..@heights.size { @shape.is_on_rim(cell) and @floods(cell, level) }
+  any cell in 0..@heights.size { @is_exit(cell) and @floods(cell, level) }
 }
 
 pub proof fn raising_dries_nothing(site: Site, cell: Cell, level: Int, higher: Int) {

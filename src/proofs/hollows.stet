@@ -45,7 +45,7 @@ proof fn sunken_cells_join_together(flood: Flood, from: Cell, level: Int, cell: 
   together = range_list(0, site.heights.size)
     .map(other => flood.join_levels[other] == level and site.heights[other] < level)
   prove every other, is_together in together {
-    if is_together { site.floods(other, level + 1) and not site.is_dam[other] }
+    if is_together { site.floods(other, level + 1) and site.can_flood(other) }
   }
 
   prove routes.is_closed(site.flowing(), site.low_ground(level), together)
