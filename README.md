@@ -87,6 +87,7 @@ The heights and the plot numbers are two text files of the same shape. Each line
 | `--access 1,7` | A cell where a road comes in, which can be repeated. Land has access if it can be reached from one over dry cells, through their edges or between dam cells that touch at a corner. Without it, the whole rim of the grid gives access. |
 | `--cell-area 100` | The area of one cell, or 1. With square metres here and heights in metres, volumes are in cubic metres. |
 | `--step 5` | List the storage only at multiples of this, and at the present and proposed levels. |
+| `--no-data 32767` | The whole number that marks an unsurveyed cell, in place of -9999, which is then an ordinary height. All three commands take it. |
 
 Only `--dam` and `--access` can be repeated. Any other option is refused if it's given twice, even with the same value.
 

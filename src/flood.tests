@@ -30,7 +30,7 @@ test "a spill is recorded where water runs down from a pass" {
 }
 
 test "the flooded cells are the model's" (seed: u32) {
-  flood = Flood(random_site(seed))
+  flood = Flood(random_site(seed, has_gaps: each(false, true)))
   for level in -3..19 {
     for cell, is_wet in model.wet_cells(flood.site, level) {
       expect flood.covers(cell, level) == is_wet

@@ -43,7 +43,7 @@ test "a hollow beside an unsurveyed cell gets no figures" {
 }
 
 test "storage grows by a layer of water, and by the hollows that join" (seed: u32) {
-  site = random_site(seed)
+  site = random_site(seed, has_gaps: each(false, true))
   hollows = joined_by(Flood(site), 19)
   for level in -3..18 {
     (cells, volume) = model.stored(site, level + 1) else break

@@ -4,29 +4,36 @@ import ./flood { Flood }
 import ./grid { Cell, Position, Shape }
 import ./grid_file { Grid }
 import ./land { Raising }
-import ./sites { Site, usual_no_data }
+import ./sites { Site }
 
 pub data Refusal { message: Text }
 
-// The site has the heights that were read, and the dam and the start where the user put them.
-pub spec fn is_site_of(heights: Grid, dams: [dam.Line], start: Position, made: Site) -> Bool {
+// The site has the heights that were read, with the user's mark for a gap, and the dam and the
+// start where the user put them.
+pub spec fn is_site_of(
+  heights: Grid,
+  no_data: Int,
+  dams: [dam.Line],
+  start: Position,
+  made: Site,
+) -> Bool {
   made.shape == heights.shape
     and made.heights == heights.values
-    and made.no_data == usual_no_data
+    and made.no_data == no_data
     and made.shape.position(made.start) == start
     and dam.is_footprint(made.shape, dams, made.is_dam)
 }
 
-pub fn site(take heights: Grid, dams: [dam.Line], start: Position) -> Site {
+pub fn site(take heights: Grid, no_data: Int, dams: [dam.Line], start: Position) -> Site {
   claim succeeds
     == ((old heights).shape.has(start)
-      and (old heights).values[(old heights).shape.cell_at(start)] != usual_no_data
+      and (old heights).values[(old heights).shape.cell_at(start)] != no_data
       and not dam.is_on_dam(dams, start)
       and every line in dams {
         every point in line.points { (old heights).shape.has(point) }
       })
 
-  claim if succeeds { is_site_of(old heights, dams, start, result) }
+  claim if succeeds { is_site_of(old heights, no_data, dams, start, result) }
 
   shape = heights.shape
   for line in dams {
@@ -36,13 +43,11 @@ pub fn site(take heights: Grid, dams: [dam.Line], start: Position) -> Site {
   is_dam = dam.footprint(shape, dams)
   start_cell = locate(shape, "--start", start)
   if is_dam[start_cell] { fail Refusal { message: "--start {start} is on the dam" } }
-  if heights.values[start_cell] == usual_no_data {
-    fail Refusal {
-      message: "--start {start} is unsurveyed: {usual_no_data} marks a cell with no height",
-    }
+  if heights.values[start_cell] == no_data {
+    fail Refusal { message: "--start {start} is unsurveyed: {no_data} marks a cell with no height" }
   }
 
-  Site { shape, heights: take heights.values, is_dam, start: start_cell }
+  Site { shape, heights: take heights.values, no_data, is_dam, start: start_cell }
 }
 
 pub fn plots(take grid: Grid, shape: Shape) -> List<Int> {

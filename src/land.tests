@@ -57,7 +57,7 @@ test "all of a dam has access from a road on it, at any angle and round any bend
 }
 
 test "newly cut off land is the model's" (seed: u32) {
-  site = random_site(seed)
+  site = random_site(seed, has_gaps: each(false, true))
   flood = Flood(site)
   for present in -2..6 {
     raising = Raising { present, proposed: present + 1 + seed % 3, entrances: site.shape.rim() }

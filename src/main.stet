@@ -11,12 +11,14 @@ import ./inputs { Refusal }
 import ./land { Fate }
 import ./land_report
 import ./maps
+import ./sites { usual_no_data }
 import ./water_report
 
 // Finds what a reservoir stores and floods. Rows and columns count from 1 at the top left.
 data Options {
-  dams: Dams,       // a dam line, such as 2,9:6,9, with more points for bends
-  start: Position,  // a cell in the reservoir's water
+  dams: Dams,                    // a dam line, such as 2,9:6,9, with more points for bends
+  start: Position,               // a cell in the reservoir's water
+  no_data: Int = usual_no_data,  // the height that marks an unsurveyed cell
   command: Command,
 }
 
@@ -59,14 +61,15 @@ fn read_grid(file: cli.File) -> Grid {
 
 spec fn is_flood_of(heights: cli.File, options: Options, flood: Flood) -> Bool {
   any read_grid(file) returned grid {
-    file == heights and inputs.is_site_of(grid, options.dams, options.start, flood.site)
+    file == heights
+      and inputs.is_site_of(grid, options.no_data, options.dams, options.start, flood.site)
   }
 }
 
 fn read_flood(heights: cli.File, options: Options) -> Flood {
   claim if succeeds { is_flood_of(heights, options, result) }
 
-  Flood(inputs.site(read_grid(heights), options.dams, options.start))
+  Flood(inputs.site(read_grid(heights), options.no_data, options.dams, options.start))
 }
 
 fn run(options: Options, add: fn([u8]) fails io.Error) -> u8 {

@@ -116,6 +116,7 @@ test "a repeated option is refused, even with equal values" with scenarios {
       ("{report} --start 4,4", "--start"),
       ("{map} --level 15", "--level"),
       ("{map} --present 13", "--present"),
+      ("{map} --no-data -1 --no-data -1", "--no-data"),
       ("--start 4,3 joins heights {valley}", "--start"),
     ] {
       expect run_command(command) == refused("{option} was given twice (see --help)")
@@ -432,8 +433,9 @@ test "an unsurveyed cell counts as dry land, and on the dam it causes no escape"
 
 test "the map shows an escape beside an unsurveyed cell" with scenarios {
   with_tool(() => {
-    write_gorge("9 7 -9999 3 1 1 0")
-    run = run_command("map heights {gorge} --present 3 --level 5")
+    (mark, option) = each((-9999, ""), (32767, " --no-data 32767"))
+    write_gorge("9 7 {mark} 3 1 1 0")
+    run = run_command("map heights {gorge} --present 3 --level 5{option}")
     expect run.exit_code == 1
     expect run.stdout.lines()[1..4] == [". . . + + # .", ". . . ! ~ # .", ". . . + ~ # ."]
   })
@@ -466,6 +468,25 @@ test "a start on an unsurveyed cell is refused" with scenarios {
   })
 }
 
+test "with another mark for gaps, -9999 is an ordinary height" with scenarios {
+  with_tool(() => {
+    write_gorge("9 7 -9999 3 1 1 0")
+    run = run_command("report heights plots {gorge} --level 4 --no-data 32767")
+    expect run.exit_code == 0
+    expect table_rows(run, "Storage by level").last() == "4 5 10010 proposed"
+  })
+}
+
+test "the mark for gaps is an ordinary plot number" with scenarios {
+  with_tool(() => {
+    write_gorge("9 7 5 3 1 1 0")
+    write_file("plots", "-9999 -9999 -9999 -9999 77 77 77\n".repeat(5))
+    run = run_command("report heights plots {gorge} --level 5{each("", " --no-data 77")}")
+    expect table_rows(run, "Area of each plot")
+      == ["-9999 20 3 17 3 0 0", "77 15 3 12 3 0 0", "all 35 6 29 6 0 0"]
+  })
+}
+
 fn write_grid(name: Str, values: [Int], columns: Size) {
   write_file(
     name,
@@ -475,6 +496,7 @@ fn write_grid(name: Str, values: [Int], columns: Size) {
 
 fn site_options(site: Site) -> Text {
   var options = "--start {site.shape.position(site.start)}"
+  if site.no_data != -9999 { options += " --no-data {site.no_data}" }
   for cell, is_dam in site.is_dam {
     if is_dam { options += " --dam {site.shape.position(cell)}" }
   }
@@ -515,7 +537,7 @@ fn check_map(study: Study, run: CommandResult) {
 }
 
 test "all that the three commands print is the model's" (seed: u32) with scenarios {
-  study = random_study(seed)
+  study = random_study(seed, has_gaps: each(false, true))
   site = study.site
   with_tool(() => {
     write_grid("heights", site.heights, site.shape.columns)
@@ -537,7 +559,7 @@ test "all that the three commands print is the model's" (seed: u32) with scenari
 }
 
 test "each command flags the levels that escape" (seed: u32) with scenarios {
-  study = random_study(seed)
+  study = random_study(seed, has_gaps: each(false, true))
   site = study.site
   if not site.is_dam.has(true) { return }
   notice = model.escape_notice(site)
@@ -574,7 +596,7 @@ test "generated studies often have a second road that matters, and each kind of 
 test "generated studies often have a gap that lets water escape, or one that doesn't" {
   var escaping = 0, held = 0
   for seed in 0..200 {
-    Study { site, proposed, .. } = random_study(u32(seed))
+    Study { site, proposed, .. } = random_study(u32(seed), has_gaps: true)
     if not site.heights.has(site.no_data) { continue }
     filled_in = site.heights.map(height => if height == site.no_data { 29 } else { height })
     if model.stored(site, proposed) is not none {
@@ -584,7 +606,7 @@ test "generated studies often have a gap that lets water escape, or one that doe
     }
   }
 
-  expect escaping >= 15 and held >= 15
+  expect escaping >= 30 and held >= 30
 }
 
 test "a reader that goes away ends the tool with 141" with scenarios {

@@ -14,10 +14,9 @@ pub fn drawn_site(rows: [Str]) -> Site {
   }
 }
 
-// One site in three gets a few unsurveyed cells. Those in the middle mostly let water escape, so
-// half of these sites only have them on the rim and the dam.
+// Makes a few cells unsurveyed. Those in the middle mostly let water escape, so half of the sites
+// only get them on the rim and the dam.
 fn with_gaps(take site: Site, edit rng: random.Rng) -> Site {
-  if rng.below(3) != 0 { return site }
   is_anywhere = rng.below(2) == 0
   places = List
     .filled_by(site.heights.size, cell => cell)
@@ -26,15 +25,18 @@ fn with_gaps(take site: Site, edit rng: random.Rng) -> Site {
         and (is_anywhere or site.shape.is_on_rim(cell) or site.is_dam[cell])
     )
   var heights = site.heights
+
+  // The mark may be below, above or among the real heights.
+  no_data = [-9999, Int.min_value(), 32767, heights[site.start] + 4][rng.below(4)]
   for _ in 0..=rng.below(4) {
-    if rng.choice(places) is some(cell) { heights[cell] = site.no_data }
+    if rng.choice(places) is some(cell) { heights[cell] = no_data }
   }
 
-  Site { ..site, heights }
+  Site { ..site, heights, no_data }
 }
 
 // A small site with few heights, so that ties are common. Most have a high rim, to hold some water.
-pub fn random_site(seed: u32) -> Site {
+pub fn random_site(seed: u32, has_gaps: Bool = false) -> Site {
   var rng = random.new(seed)
   shape = Shape { rows: 1 + rng.below(14), columns: 1 + rng.below(14) }
   count = shape.cell_count()
@@ -45,11 +47,12 @@ pub fn random_site(seed: u32) -> Site {
     cell => min(rng.below(8), rng.below(8)) - 2 + if shape.is_on_rim(cell) { rim_lift } else { 0 },
   )
   is_dam = List.filled_by(count, cell => cell != start and rng.below(8) == 0)
-  with_gaps(Site { shape, heights, is_dam, start }, edit rng)
+  site = Site { shape, heights, is_dam, start }
+  if has_gaps { with_gaps(site, edit rng) } else { site }
 }
 
 // A site that holds water up to level 5 or so, and then has many islands and hollows.
-pub fn random_basin(seed: u32) -> Site {
+pub fn random_basin(seed: u32, has_gaps: Bool = false) -> Site {
   var rng = random.new(seed)
   shape = Shape { rows: rng.between(5, 12), columns: rng.between(5, 12) }
   start = rng.between(1, shape.rows - 2) * shape.columns + rng.between(1, shape.columns - 2)
@@ -61,7 +64,8 @@ pub fn random_basin(seed: u32) -> Site {
 
   heights[start] = rng.between(-1, 1)
   is_dam = List.filled_by(heights.size, cell => cell != start and rng.below(16) == 0)
-  with_gaps(Site { shape, heights, is_dam, start }, edit rng)
+  site = Site { shape, heights, is_dam, start }
+  if has_gaps { with_gaps(site, edit rng) } else { site }
 }
 
 // All that a user gives the command.
@@ -76,9 +80,9 @@ pub data Study {
 }
 
 // The levels and roads are ones that the command accepts.
-pub fn random_study(seed: u32) -> Study {
+pub fn random_study(seed: u32, has_gaps: Bool = false) -> Study {
   var rng = random.new(seed ^ 1)
-  site = if rng.below(3) == 0 { random_site(seed) } else { random_basin(seed) }
+  site = if rng.below(3) == 0 { random_site(seed, has_gaps) } else { random_basin(seed, has_gaps) }
   present = site.heights[site.start] + 1 + rng.below(3)
   proposed = present + rng.below(4)
   dry = List

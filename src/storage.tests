@@ -17,7 +17,7 @@ test "the deepest water has an exact volume" {
 }
 
 test "storage and escapes are the model's" (seed: u32) {
-  site = random_site(seed)
+  site = random_site(seed, has_gaps: each(false, true))
   curve = Curve(Flood(site))
   for level in -3..19 {
     expected: Storage = if model.stored(site, level) is some((cells, volume)) {
