@@ -58,7 +58,7 @@ pub fn Flood.new(take site: Site) -> Flood {
       }
 
       next = side else continue
-      if not site.can_flood(next) or join_levels[next] is not none { continue }
+      if join_levels[next] is not none or not site.can_flood(next) { continue }
       next_level = max(level, site.heights[next])
       proof water_crosses_edge(site, cell, level, next)
       proof water_runs_down(site, join_levels, spills, cell, level, next)
