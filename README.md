@@ -99,34 +99,36 @@ Water escapes when it covers a cell on the rim of the grid, or one that shares a
 
 It exits with 0 when it's done, 1 if water escapes at the proposed level, 2 if the input is refused, 3 if output was lost, and 141 if its reader closed the pipe. A report on 25 million cells took about 13 seconds and 1.5 GB.
 
-**Before you pay anyone by these figures,** read the open questions in NOTES.md.
+**Before you pay anyone by these figures,** read the rules in NOTES.md.
 
 ## What's proved, and what's tested
 The proofs begin once the files and options have been read, and end before anything is printed. They count in cells, and hold for every grid and level.
 
 **The inputs**
 - The dam stands on the cells nearest to the lines that you gave, and on no others. It has no gap at any angle: where a line runs between two cells that share an edge, one of them is on the dam.
-- Each command floods your heights, with your dam and starting cell. `report` and `map` both decide what happens to the land from your levels and from every `--access` cell, or else from the whole rim. That's what the map is given, and the tables of land are given it with your plots and cell area.
+- Each command floods your heights, with your dam, starting cell and mark for unsurveyed cells. `report` and `map` both decide what happens to the land from your levels and from every `--access` cell, or else from the whole rim. That's what the map is given, and the tables of land are given it with your plots and cell area.
 - The check of a dam, start, level, road or grid of plots refuses it exactly when it doesn't fit the site, by the rules in NOTES.md.
 
 **The water**
-- A cell floods exactly when a path leads to it from the start, through cell edges, over ground below the level and off the dam.
-- A level escapes exactly when a cell on the rim floods. Otherwise its area is the number of flooded cells, and its volume is the sum of their depths.
-- The cell that's named for an escape is on the rim, and is as low as any that floods first.
+- A cell floods exactly when a path leads to it from the start, through cell edges, over surveyed ground below the level and off the dam.
+- A level escapes exactly when it floods a cell that's on the rim or shares an edge with an unsurveyed cell. Otherwise its area is the number of flooded cells, and its volume is the sum of their depths.
+- The number that marks unsurveyed cells never enters a volume: where one is given, no unsurveyed cell is under the water or beside it.
+- The cell that's named for an escape is on the rim or beside an unsurveyed cell, and is as low as any such cell that floods first.
 - A `report` or `map` that finishes gives exit code 1 exactly when the proposed level escapes, and the tables of land are then left out.
 - Raising the water never dries a cell or lowers the volume.
 - Every hollow that joins below the proposed level, and no later than water starts to escape, is listed once, in order of level, and nothing else is. All of it is dry at its listed level and flooded just above. Its bottom is its lowest cell, and its area and volume are exact, or withheld if water escapes as it joins. Its pass is a cell beside it, at that height, which floods with it.
 
 **The land**
 - A cell is newly cut off exactly when it stays dry, had a dry path from a point of access, and no longer has one. Raising the water never gives land access.
+- A path goes through cell edges, and through a corner only between two dam cells. Land with a dry path from a point of access is never called cut off, and a dam cell has access if one that it touches does.
 - Every plot has an account, which counts just its own cells, and its flooded and dry cells add up to its total. The `all` row counts the whole grid in the same way.
-- Each piece is one whole stretch of newly cut off land, named by its first cell, with each plot's exact share. The pieces add up to each plot's `newly cut off`.
+- Each piece is one whole stretch of newly cut off land, joined as a path is, named by its first cell, with each plot's exact share. The pieces add up to each plot's `newly cut off`.
 
 **Only tested**
-- Reading the files and options, and the wording of refusals.
-- The ties: which of a hollow's equal passes is named, including that it's on the side that the water comes from, the order of hollows that join at one level, and which of equally low rim cells is named.
+- Reading the files and options, refusing a repeated option, and the wording of refusals.
+- The ties: which of a hollow's equal passes is named, including that it's on the side that the water comes from, the order of hollows that join at one level, and which of equally low cells is named for an escape.
 - That each table is printed, with the right figures in its rows, which levels `--step` lists, multiplying by the cell's area, the warning from `joins`, and all other printing.
 
-On generated terrain, with several roads, every row that the three commands print is compared with a slow model. The built program is compared with formulas on two grids of four million cells, one of them with a quarter of a million hollows and as many islands.
+On generated terrain, with several roads and with gaps in the survey, every row that the three commands print is compared with a slow model. The built program is compared with formulas on two grids of four million cells, one of them with a quarter of a million hollows and as many islands.
 
 **Checked at run time:** indexes, overflow and the sizes of lists, so a bug there would stop the program. The proofs are about runs that don't stop that way. The flood and the search for joined cells are proved to end.

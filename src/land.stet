@@ -66,6 +66,22 @@ pub proof fn raising_gives_no_access(site: Site, raising: Raising, cell: Cell) {
   }
 }
 
+// However high the water is, a dam carries access to each of its cells from any that it touches.
+pub proof fn dam_is_a_path(site: Site, entrances: [Cell], level: Int, a: Cell, b: Cell) {
+  spec here = site.shape.position(a)
+  spec there = site.shape.position(b)
+
+  require site.is_dam.get(a) == true and site.is_dam.get(b) == true
+  require (here.row - there.row).abs() <= 1 and (here.column - there.column).abs() <= 1
+  require has_access(site, entrances, a, level)
+
+  claim has_access(site, entrances, b, level)
+
+  if a != b {
+    regions.neighbor_is_joined(site.walking(), dry_ground(site, level), entrances, a, b)
+  }
+}
+
 pub fn fates(flood: Flood, raising: Raising) -> List<Fate> {
   claim result.size == flood.site.heights.size
   claim every cell, fate in result { is_fate(flood.site, raising, cell, fate) }

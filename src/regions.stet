@@ -151,7 +151,13 @@ spec fn is_shut_in(moves: Moves, is_open: [Bool], cell: Cell) -> Bool {
   }
 }
 
-proof fn neighbor_is_joined(moves: Moves, is_open: [Bool], seeds: [Cell], cell: Cell, next: Cell) {
+pub proof fn neighbor_is_joined(
+  moves: Moves,
+  is_open: [Bool],
+  seeds: [Cell],
+  cell: Cell,
+  next: Cell,
+) {
   require is_joined(moves, is_open, seeds, cell)
   require moves.allows(cell, next) and next < is_open.size and is_open[next]
   claim is_joined(moves, is_open, seeds, next)

@@ -35,14 +35,31 @@ pub fn Site.can_flood(self, cell: Cell) -> Bool {
 pub fn Site.is_exit(self, cell: Cell) -> Bool {
   require cell < @heights.size
   claim result
-    == (@shape.is_on_rim(cell)
-      or any other in 0..@heights.size { @shape.share_edge(cell, other) and @is_unsurveyed(other) })
+    == (@shape.is_on_rim(cell) or any other in 0..@heights.size {
+      @shape.share_edge(cell, other) and @heights[other] == @no_data and not @is_dam[other]
+    })
 
   @shape.neighbors(cell).any(side => if side is some(other) { @is_unsurveyed(other) } else { true })
 }
 
-pub fn Site.flowing(self) -> Moves { Moves { shape: @shape, mover: :water } }
-pub fn Site.walking(self) -> Moves { Moves { shape: @shape, mover: :walker(@is_dam) } }
+pub fn Site.flowing(self) -> Moves {
+  claim every a: Cell {
+    every b: Cell { result.allows(a, b) == @shape.share_edge(a, b) }
+  }
+
+  Moves { shape: @shape, mover: :water }
+}
+
+pub fn Site.walking(self) -> Moves {
+  claim every a in 0..@is_dam.size {
+    every b in 0..@is_dam.size {
+      result.allows(a, b)
+        == (@shape.share_edge(a, b) or (@shape.share_corner(a, b) and @is_dam[a] and @is_dam[b]))
+    }
+  }
+
+  Moves { shape: @shape, mover: :walker(@is_dam) }
+}
 
 // For each cell, whether water at this level could stand on it, if it got there.
 pub spec fn Site.low_ground(self, level: Int) -> [Bool] {
