@@ -32,3 +32,14 @@ expect_lines 250000 '1 [0-9]+,[0-9]+ [0-9]+,[0-9]+ 1 3'
 expect_lines 125000 '[0-9]+,[0-9]+ 1 1 of plot 1'
 expect_lines 125000 '[0-9]+,[0-9]+ 1 1 of plot 2'
 expect_lines 1 'all 4008004 3750000 258004 3750000 250000 0'
+
+# The knolls on the diagonal keep their access along a slanting dam.
+"$PROGRAM" report heights plots --dam 1,1:2000,2000 --start 3,4 --level 2 > report
+tr -s ' ' < report | sed 's/^ //' > out
+expect_lines 1 'all 4008004 3748501 259503 3748501 249500 0'
+
+# With every pit unsurveyed, water escapes at each cell beside one, apart from the wall's.
+code=0
+"$PROGRAM" map heights --dam 1,1:1,2002 --start 3,3 --level 2 --no-data -2 > out || code=$?
+test "$code" = 1
+test "$(head -n 2002 out | tr -cd '!' | wc -c)" -eq 999000
