@@ -101,6 +101,7 @@ pub fn joined_by(flood: Flood, level: Int) -> List<Hollow> {
 
   var hollows = List<Hollow>()
   for at, spill in flood.spills {
+    // Each sunken cell is still unlisted, or is in one of the hollows so far.
     invariant is_listing(flood, is_unlisted, hollows)
     invariant every hollow in hollows {
       every i in at..flood.spills.size { hollow.join_level <= heights[flood.spills[i].pass] }

@@ -51,6 +51,8 @@ pub proof fn raising_gives_no_access(site: Site, raising: Raising, cell: Cell) {
 
   was_dry = dry_ground(site, raising.present)
   is_dry = dry_ground(site, raising.proposed)
+
+  // Ground that is dry now was dry before.
   prove every other in 0..is_dry.size {
     if is_dry[other] { was_dry[other] }
   } by {

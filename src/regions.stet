@@ -25,6 +25,7 @@ pub fn remove_region(moves: Moves, edit is_open: List<Bool>, seeds: [Cell]) -> L
 
   var region = List<Cell>()
   for seed in seeds {
+    // Only cells that are joined to a seed get closed.
     invariant is_removed(moves, old is_open, is_open, seeds, region)
 
     if not is_open[seed] { continue }
@@ -36,7 +37,11 @@ pub fn remove_region(moves: Moves, edit is_open: List<Bool>, seeds: [Cell]) -> L
   var visited: Size = 0
   while visited < region.size {
     decreases region.size - visited + is_open.count(each => each)
+
+    // That still holds as the region grows.
     invariant is_removed(moves, old is_open, is_open, seeds, region) and visited <= region.size
+
+    // No move leads from a visited cell to an open one, so at the end nothing joined is left.
     invariant every i in 0..visited { is_shut_in(moves, is_open, region[i]) }
 
     cell = region[visited]

@@ -140,6 +140,7 @@ proof fn none_is_left_out(flood: Flood, is_unlisted: [Bool], hollows: [Hollow], 
       sunken_cells_join_together(flood, spill.into, join_level, cell)
       routes.route_reverses(site.flowing(), sunken_ground(flood), spill.into, cell)
       if is_unlisted[cell] {
+        // Then the cell that the spill runs into would be unlisted too, and it isn't.
         routes.route_stays_inside(
           site.flowing(),
           sunken_ground(flood),
