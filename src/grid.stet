@@ -1,7 +1,5 @@
 // The geometry of a survey's grid: where its cells are, and which of them touch.
 
-import arrays
-
 // A cell's index in a list that holds the grid row by row.
 pub type Cell = Size
 
@@ -106,7 +104,8 @@ pub fn Shape.corners(self, cell: Cell) -> [Cell?; 4] {
   require cell < @cell_count()
   claim every other: Cell { result.has(other) == @share_corner(cell, other) }
 
-  [above, left, right, below] = arrays.map(@neighbors(cell), side => side is not none)
+  (above, below) = (cell >= @columns, cell + @columns < @cell_count())
+  (left, right) = (cell % @columns > 0, cell % @columns + 1 < @columns)
   [
     if above and left { cell - @columns - 1 } else { none },
     if above and right { cell - @columns + 1 } else { none },

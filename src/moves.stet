@@ -1,5 +1,4 @@
 // Which cells are one move apart, for water or for someone on foot.
-import arrays
 import ./grid { Cell, Shape }
 
 pub type Mover = water | walker(is_dam: [Bool])
@@ -27,13 +26,12 @@ pub fn Moves.next_cells(self, cell: Cell) -> [Cell?; 8] {
 fn Moves.dam_corners(self, cell: Cell) -> [Cell?; 4] {
   require cell < @shape.cell_count()
 
-  if @mover is :walker(is_dam) and is_dam[cell] {
-    arrays.map(@shape.corners(cell), corner => if corner is some(other) and is_dam[other] {
-      corner
-    } else {
-      none
-    })
-  } else {
-    [none; 4]
+  :walker(is_dam) = @mover else return [none; 4]
+  if not is_dam[cell] { return [none; 4] }
+  var corners = @shape.corners(cell)
+  for edit corner in corners {
+    if corner is some(other) and not is_dam[other] { corner = none }
   }
+
+  corners
 }
