@@ -97,7 +97,7 @@ A height of -9999 marks an unsurveyed cell, unless the cell is on the dam. It ne
 
 Water escapes when it covers a cell on the rim of the grid, or one that shares an edge with an unsurveyed cell. Such a level is marked `ESCAPES`, and gets no volume and no plot areas.
 
-It exits with 0 when it's done, 1 if water escapes at the proposed level, 2 if the input is refused, 3 if output was lost, and 141 if its reader closed the pipe. A report on 25 million cells took about 13 seconds and 1.5 GB.
+It exits with 0 when it's done, 1 if water escapes at the proposed level, 2 if the input is refused, 3 if output was lost, and 141 if its reader closed the pipe. A report on 25 million cells took 13 to 23 seconds, depending on the terrain, and about 1.5 GB.
 
 **Before you pay anyone by these figures,** read the rules in NOTES.md.
 
