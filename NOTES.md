@@ -1,7 +1,7 @@
 # Notes
 
 ## Open questions
-None.
+1. An owner's amount can fall by a cent at a higher level, though the plot's can't. With parts 1, 3 and 3, a plot's 0.03 gives the first owner 0.01, and its 0.04 gives them nothing. That follows from the ticket's rule for leftover cents, which is kept. Is it acceptable in an offer?
 
 ## Rules that must always hold
 1. Ground floods when, and only when, water has a path to it from the starting cell, through cell edges, over surveyed ground below the level, and not through the dam.
@@ -15,6 +15,9 @@ None.
 9. The pieces of cut off land add up to each plot's newly cut off area, and the map agrees with the report on every cell that's off the dam.
 10. Land with a dry walk to a point of access, along a dam at any angle or not, is never called cut off.
 11. The number that marks unsurveyed cells never enters a volume.
+12. At each level of a schedule, the owners' amounts add up to each plot's amount, and to the level's, to the cent.
+13. Each level's areas in a schedule are those that `report` gives, and a level that escapes is never priced.
+14. A higher level never lowers a plot's amount.
 
 ## Other rules
 - Access is a walk over dry cells, through cell edges, to the rim of the grid. If `--access` names the cells where roads come in, only those count.
@@ -28,7 +31,7 @@ None.
 - Heights, levels and plot numbers have to fit in 64 bits. A cell's area has at most 9 decimal places, and figures are printed with as many places as it has.
 - Each line of a grid file may end with LF, CR LF or CR. A blank line is refused, unless it's at the end of the file.
 - Each comma or tab ends a cell, and an empty cell is refused, so tabs can't be used to indent or pad a row. Tabs and spaces at the end of a row are ignored.
-- `--level` and `--present` have to be above the starting cell, and `--present` can't be above `--level`. They may be equal.
+- `--level`, each of `--levels` and `--present` have to be above the starting cell, and `--present` can't be above any of the others. It may equal one.
 - The start, the dam's points and the `--access` cells have to be inside the grid. The start can't be on the dam or unsurveyed, and an `--access` cell can't be under water at the present level. One that the raising floods gives no more access.
 - A slanting dam takes the nearest cell in each row or column. A tie goes to the higher number, whichever end is given first.
 - Dry land that had no access before the raising is shown as already cut off, and never as newly cut off.
@@ -39,3 +42,12 @@ None.
 - A piece of cut off land is named by its first cell in reading order.
 - `map` draws the dam's cells as dam, even those that the report counts as cut off.
 - `map` draws a level that escapes, so that the leak can be found, and warns that more land may flood.
+- The register has to be UTF-8, with just the four columns, in order. A line whose fields are all empty, such as `,,,`, is an empty line.
+- Only spaces are dropped around a field of the register, inside its quotes too. A quote in a field that isn't quoted is refused.
+- The register's lines are numbered as in a text editor, counting empty lines and line ends inside quotes. An entry that spans lines is named by its first, and only the first bad entry is named.
+- A rate can't have an exponent, or a fifth decimal place even if that's 0. Rates are compared by value, so 0.5 and 0.50 are the same.
+- Every line of the register is checked, even for a plot that's unaffected or outside the grid.
+- Land that was already cut off is paid for in full once it floods. While it's dry, it isn't part of the remainder, and a buyout doesn't pay for it.
+- An affected plot with no remainder counts as bought out whenever `--min-remainder` is above 0, and never when it's 0.
+- A schedule is accepted or refused alike whichever table `--by` chooses.
+- Owners' names are written as they are, even one that a spreadsheet would take for a formula. A schedule's lines end with LF.
