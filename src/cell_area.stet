@@ -1,7 +1,8 @@
 // Turns amounts that are counted in cells into the user's own units, exactly.
 import big
 
-pub type CellArea = Decimal(9) where it > 0, "must be more than 0"
+pub type Area = Decimal(9)
+pub type CellArea = Area where it > 0, "must be more than 0"
 
 // Returns amount * area, with as many decimal places as the area has, so that columns line up.
 pub fn scaled(amount: i128, area: CellArea) -> Text {

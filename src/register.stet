@@ -1,7 +1,7 @@
 // Reads the register: who owns each plot, in what parts, and at what rate its land is paid.
 import csv
 
-type SignedRate = Decimal(4)
+pub type SignedRate = Decimal(4)
 pub type Rate = SignedRate where it >= 0
 pub type Parts = Int where it >= 1
 pub data Share { owner: Text, parts: Parts }
