@@ -93,7 +93,14 @@ spec fn is_dry_road(at: Site, level: Int, position: Position) -> Bool {
   at.shape.has(position) and not at.floods(at.shape.cell_at(position), level)
 }
 
-pub fn raising(flood: Flood, present: Int?, proposed: Int, access: [Position]) -> Raising {
+// `option` is the one that gave the proposed level.
+pub fn raising(
+  flood: Flood,
+  present: Int?,
+  proposed: Int,
+  access: [Position],
+  option: Str = "--level",
+) -> Raising {
   spec empty_level = flood.site.heights[flood.site.start]
   claim succeeds
     == (empty_level < (present else proposed) <= proposed
@@ -110,17 +117,44 @@ pub fn raising(flood: Flood, present: Int?, proposed: Int, access: [Position]) -
     ""
   }
 
-  check_start_is_wet(start_height, "--level", proposed, advice)
+  check_start_is_wet(start_height, option, proposed, advice)
   if present is some(level) {
     check_start_is_wet(start_height, "--present", level, advice)
     if level > proposed {
-      fail Refusal { message: "--present {level} is above --level {proposed}" }
+      fail Refusal { message: "--present {level} is above {option} {proposed}" }
     }
   }
 
   // Water that's level with the start covers nothing, so that stands for a dry valley.
   present_level = present else start_height
   Raising { present: present_level, proposed, entrances: entrances(flood, present_level, access) }
+}
+
+// The candidates for a schedule, in the order given.
+pub data Levels { given: List<Int> }
+
+pub Levels is Shown {
+  fn text(self) -> Text { @given.map(level => "{level}").join(",") }
+}
+
+pub Levels is FromText {
+  misfit = "must be whole numbers with commas between them"
+
+  fn read(text: Str) -> Levels? {
+    var given = List<Int>()
+    for level in text.split(',') { given.push(try level.to_int()) }
+    Levels { given }
+  }
+}
+
+// Returns a raising from the present level to each candidate, lowest first.
+pub fn raisings(flood: Flood, present: Int?, levels: Levels, access: [Position]) -> List<Raising> {
+  rising = levels.given.sorted()
+  for at in 1..rising.size {
+    if rising[at - 1] == rising[at] { fail Refusal { message: "--levels has {rising[at]} twice" } }
+  }
+
+  rising.map(level => raising(flood, present, level, access, "--levels"))
 }
 
 // Such a level would flood nothing, though a real lake might stand in lower ground near the start.

@@ -3,6 +3,7 @@ import cli
 import io
 import system
 import ./cell_area { CellArea }
+import ./compensation { MinRemainder, Percent, Terms }
 import ./dam
 import ./flood { Flood }
 import ./grid { Position }
@@ -11,6 +12,9 @@ import ./inputs { Refusal }
 import ./land { Fate }
 import ./land_report
 import ./maps
+import ./register { Register }
+import ./schedule
+import ./schedule_report
 import ./sites { usual_no_data }
 import ./water_report
 
@@ -28,6 +32,8 @@ type Command =
   | report(heights: cli.File, plots: cli.File, Report)  // print storage and plot areas
   | map(heights: cli.File, Drawing)  // draw what is flooded and cut off
   | joins(heights: cli.File)  // print the level above which each cell floods
+  // print the compensation at each level, as CSV
+  | schedule(heights: cli.File, plots: cli.File, register: cli.File, Schedule)
 
 data Report {
   level: Int,                   // the proposed water level
@@ -43,8 +49,24 @@ data Drawing {
   access: List<Position>,  // where a road comes in. Without it, the whole rim gives access
 }
 
+data Schedule {
+  levels: inputs.Levels,            // the candidate water levels, such as 104,106
+  present: Int?,                    // the water level today, if there's a reservoir already
+  access: List<Position>,           // where a road comes in. Without it, the whole rim gives access
+  cell_area: CellArea = 1,          // the area of one cell, such as 6.25
+  cut_off_percent: Percent = 100,   // how much of the rate is paid for newly cut off land
+  min_remainder: MinRemainder = 0,  // buy out an affected plot that keeps less land than this
+}
+
 Drawing is cli.Cli { access as "--access CELL" }
 Report is cli.Cli { access as "--access CELL", cell_area as "--cell-area AREA" }
+
+Schedule is cli.Cli {
+  levels as "--levels LEVELS",
+  access as "--access CELL",
+  cell_area as "--cell-area AREA",
+  min_remainder as "--min-remainder AREA"
+}
 
 Options is cli.Cli {
   dams as "--dam LINE", start as "--start CELL", command as "COMMAND"
@@ -54,9 +76,20 @@ const exit_escapes: u8 = 1
 const exit_refused: u8 = 2
 const exit_output_lost: u8 = 3
 
+fn read_input(file: cli.File) -> List<u8> {
+  io.read(file.path()) catch e { fail Refusal { message: "{e.unquoted()}" } }
+}
+
 fn read_grid(file: cli.File) -> Grid {
-  contents = io.read(file.path()) catch e { fail Refusal { message: "{e.unquoted()}" } }
+  contents = read_input(file)
   grid_file.parse(contents) catch problem { fail Refusal { message: "{file.text()}: {problem}" } }
+}
+
+fn read_register(file: cli.File) -> Register {
+  contents = read_input(file)
+  register.parse(contents) catch bad {
+    fail Refusal { message: "{file.text()}: line {bad.line}: {bad.reason}" }
+  }
 }
 
 spec fn is_flood_of(heights: cli.File, options: Options, flood: Flood) -> Bool {
@@ -100,6 +133,11 @@ fn run(options: Options, add: fn([u8]) fails io.Error) -> u8 {
     }
     :map(heights, drawing) => run_map(read_flood(heights, options), drawing, add)
     :joins(heights) => run_joins(read_flood(heights, options), add)
+    :schedule(heights, plots, holdings, asked) => {
+      flood = read_flood(heights, options)
+      plot_numbers = inputs.plots(read_grid(plots), flood.site.shape)
+      run_schedule(flood, plot_numbers, read_register(holdings), asked, add)
+    }
   }
 }
 
@@ -193,6 +231,29 @@ fn run_joins(flood: Flood, add: fn([u8]) fails io.Error) -> u8 {
   }
 
   0
+}
+
+// Every level is priced before any is written, so that a refusal gives no output.
+fn run_schedule(
+  flood: Flood,
+  plots: [Int],
+  holdings: Register,
+  asked: Schedule,
+  add: fn([u8]) fails io.Error,
+) -> u8 {
+  raisings = inputs.raisings(flood, asked.present, asked.levels, asked.access)
+  terms = Terms {
+    cell_area: asked.cell_area,
+    cut_off_percent: asked.cut_off_percent,
+    min_remainder: asked.min_remainder,
+  }
+
+  candidates = schedule.candidates(flood, plots, raisings, holdings, terms) catch problem {
+    fail Refusal { message: "{problem}" }
+  }
+
+  schedule_report.write(candidates, asked.cell_area, add)
+  if candidates.any(candidate => candidate.costing is none) { exit_escapes } else { 0 }
 }
 
 fn report_error(exit_code: u8, message: Str) -> u8 {

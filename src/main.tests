@@ -117,6 +117,7 @@ test "a repeated option is refused, even with equal values" with scenarios {
       ("{map} --level 15", "--level"),
       ("{map} --present 13", "--present"),
       ("{map} --no-data -1 --no-data -1", "--no-data"),
+      ("schedule heights plots register {valley} --levels 14 --levels 15", "--levels"),
       ("--start 4,3 joins heights {valley}", "--start"),
     ] {
       expect run_command(command) == refused("{option} was given twice (see --help)")
@@ -484,6 +485,167 @@ test "the mark for gaps is an ordinary plot number" with scenarios {
     run = run_command("report heights plots {gorge} --level 5{each("", " --no-data 77")}")
     expect table_rows(run, "Area of each plot")
       == ["-9999 20 3 17 3 0 0", "77 15 3 12 3 0 0", "all 35 6 29 6 0 0"]
+  })
+}
+
+// The cases for the schedule use README.md's example.
+const example_heights: [u8] = embed "../example/heights.txt"
+const example_plots: [u8] = embed "../example/plots.txt"
+const example_register: [u8] = embed "../example/register.csv"
+
+fn with_example(scene: fn()) {
+  with_tool(() => {
+    write_file("heights", example_heights)
+    write_file("plots", example_plots)
+    write_file("register", example_register)
+    scene()
+  })
+}
+
+fn write_register(lines: Str) { write_file("register", "plot,owner,parts,rate\n{lines}") }
+
+fn schedule_with(options: Str) -> CommandResult {
+  run_command("schedule heights plots register --dam 3,9:7,9 --start 5,8 {options}")
+}
+
+const plot_heading = "level,plot,newly flooded,newly cut off,remainder,bought out,amount"
+
+test "a schedule lists its levels rising, each measured from the present level" with scenarios {
+  with_example(() => {
+    expect schedule_with("--levels 106,104 --present 103 --cell-area 100 --cut-off-percent 50")
+      == CommandResult {
+        stdout: """
+          {plot_heading}
+          104,1,200,100,1300,no,625.00
+          104,2,200,100,1400,no,1000.00
+          104,4,100,0,1100,no,300.00
+          106,1,600,100,900,no,1625.00
+          106,2,400,100,1200,no,1800.00
+          106,3,300,0,1200,no,375.00
+          106,4,200,0,1000,no,600.00
+
+          """,
+      }
+  })
+}
+
+test "a plot with too small a remainder is bought out" with scenarios {
+  with_example(() => {
+    terms = "--cell-area 100 --cut-off-percent 50 --min-remainder 1100"
+    expect schedule_with("--levels 106 --present 103 {terms}") == CommandResult {
+      stdout: """
+        {plot_heading}
+        106,1,600,100,900,yes,4000.00
+        106,2,400,100,1200,no,1800.00
+        106,3,300,0,1200,no,375.00
+        106,4,200,0,1000,yes,3600.00
+
+        """,
+    }
+  })
+}
+
+test "amounts are rounded to the cent, and an unaffected plot needn't be registered"
+    with scenarios {
+  with_example(() => {
+    write_register("1,Ames,1,0.001\n2,Brook Farm,1,0.004\n4,Cole,1,0.0004\n")
+    expect schedule_with("--levels 101,103 --cell-area 6.25") == CommandResult {
+      stdout: """
+        {plot_heading}
+        101,4,12.50,0.00,87.50,no,0.01
+        103,1,25.00,0.00,100.00,no,0.03
+        103,2,25.00,0.00,106.25,no,0.10
+        103,4,25.00,0.00,75.00,no,0.01
+
+        """,
+    }
+  })
+}
+
+test "land that's already cut off earns nothing until it floods" with scenarios {
+  with_example(() => {
+    terms = "--cut-off-percent 40 --min-remainder 11"
+    expect schedule_with("--levels 106,108 --present 105 {terms} --access 1,7") == CommandResult {
+      stdout: """
+        {plot_heading}
+        106,2,2,0,12,no,8.00
+        106,3,3,0,12,no,3.75
+        108,1,1,0,8,yes,22.50
+        108,2,5,0,10,yes,60.00
+        108,3,6,0,9,yes,18.75
+        108,4,1,0,9,yes,30.00
+
+        """,
+    }
+  })
+}
+
+test "a level that escapes affects no plot, even if the present level escapes too" with scenarios {
+  with_example(() => {
+    write_register("")
+    expect schedule_with("--levels 110,111 --present {each(103, 110)}") == CommandResult {
+      exit_code: 1,
+      stdout: "{plot_heading}\n110,ESCAPES,,,,,\n111,ESCAPES,,,,,\n",
+    }
+  })
+}
+
+test "every affected plot that the register lacks is named" with scenarios {
+  with_example(() => {
+    options = "--levels 104,106 --present 103 --cell-area 100"
+    write_file("plots", example_plots.replace("3", "317"))
+    write_register("1,Ames,1,2.50\n2,Brook Farm,1,4\n4,Cole,1,3\n")
+    expect schedule_with(options) == refused("the register lacks 1 affected plot: 317")
+    write_register("2,Brook Farm,1,4\n")
+    expect schedule_with(options) == refused("the register lacks 3 affected plots: 1, 4, 317")
+  })
+}
+
+test "a bad line of the register is named" with scenarios {
+  with_example(() => {
+    write_register("1,Ames,1,2.50\n2,Brook Farm,1,4\n1,Cole,1,2.55\n3,Ames,1,1.25\n4,Cole,1,3\n")
+    expect schedule_with("--levels 106 --present 103 --cell-area 100")
+      == refused("register: line 4: plot 1 already has a different rate, 2.5000")
+  })
+}
+
+test "a schedule's levels and terms are checked" with scenarios {
+  with_example(() => {
+    expect schedule_with("--levels 104,106,+104") == refused("--levels has 104 twice")
+    expect schedule_with("--levels 104,100")
+      == refused("--levels 100 doesn't cover the starting cell, whose height is 100")
+    expect schedule_with("--levels 106,102 --present 103")
+      == refused("--present 103 is above --levels 102")
+    expect schedule_with("--levels 110 --present 103 --access 5,7")
+      == refused("--access 5,7 is already under water")
+    for levels in ["104,", "104.5", "104:106"] {
+      expect schedule_with("--levels {levels}")
+        == refused("--levels must be whole numbers with commas between them (see --help)")
+    }
+
+    for option in [
+      "--cut-off-percent 101",
+      "--cut-off-percent -1",
+      "--cut-off-percent 2.5",
+      "--min-remainder -1",
+      "--min-remainder 1.0000000001",
+    ] {
+      run = schedule_with("--levels 104 {option}")
+      expect run.exit_code == 2 and run.stdout == "" and run.stderr.contains(option.cut(' ').0)
+    }
+  })
+}
+
+test "a plot's amount or a level's total that's too large is refused" with scenarios {
+  with_example(() => {
+    // At 101 only plot 4 is affected, and at 102 plot 2 is as well.
+    write_register("2,Ames,1,1\n4,Cole,1,922337203685477.5807\n")
+    too_large = "come to more than 92233720368547758.07, which is too large to keep exact"
+    expect schedule_with("--levels 101 --cell-area 50").stdout.ends_with(",92233720368547758.07\n")
+    expect schedule_with("--levels 101 --cell-area 51")
+      == refused("the amounts at level 101 {too_large}")
+    expect schedule_with("--levels 101,102 --cell-area 50")
+      == refused("the amounts at level 102 {too_large}")
   })
 }
 

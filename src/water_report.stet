@@ -9,7 +9,7 @@ import ./storage { Curve, Storage }
 
 pub type Step = Int where it >= 1
 
-const escape_flag = "ESCAPES"
+pub const escape_flag = "ESCAPES"
 
 pub fn write_summary<E>(flood: Flood, raising: Raising, area: CellArea, add: fn([u8]) fails E) {
   has_water = flood.covers(flood.site.start, raising.present)
