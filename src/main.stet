@@ -50,12 +50,13 @@ data Drawing {
 }
 
 data Schedule {
-  levels: inputs.Levels,            // the candidate water levels, such as 104,106
-  present: Int?,                    // the water level today, if there's a reservoir already
-  access: List<Position>,           // where a road comes in. Without it, the whole rim gives access
-  cell_area: CellArea = 1,          // the area of one cell, such as 6.25
-  cut_off_percent: Percent = 100,   // how much of the rate is paid for newly cut off land
+  levels: inputs.Levels,  // the candidate water levels, such as 104,106
+  present: Int?,  // the water level today, if there's a reservoir already
+  access: List<Position>,  // where a road comes in. Without it, the whole rim gives access
+  cell_area: CellArea = 1,  // the area of one cell, such as 6.25
+  cut_off_percent: Percent = 100,  // how much of the rate is paid for newly cut off land
   min_remainder: MinRemainder = 0,  // buy out an affected plot that keeps less land than this
+  by: schedule_report.Table = :plot,  // what each row is for
 }
 
 Drawing is cli.Cli { access as "--access CELL" }
@@ -65,7 +66,8 @@ Schedule is cli.Cli {
   levels as "--levels LEVELS",
   access as "--access CELL",
   cell_area as "--cell-area AREA",
-  min_remainder as "--min-remainder AREA"
+  min_remainder as "--min-remainder AREA",
+  by as "--by"
 }
 
 Options is cli.Cli {
@@ -252,7 +254,7 @@ fn run_schedule(
     fail Refusal { message: "{problem}" }
   }
 
-  schedule_report.write(candidates, asked.cell_area, add)
+  schedule_report.write(candidates, asked.by, asked.cell_area, add)
   if candidates.any(candidate => candidate.costing is none) { exit_escapes } else { 0 }
 }
 

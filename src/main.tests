@@ -580,6 +580,52 @@ test "land that's already cut off earns nothing until it floods" with scenarios 
   })
 }
 
+test "each owner's shares are added up, in byte order of name" with scenarios {
+  with_example(() => {
+    lines = [
+      "\u{feff}plot,owner,parts,rate",
+      "4,Cole,1,0.5",
+      `4,"Hill, A.",1,0.50`,
+      "4,Ames,1,0.5",
+      "1, Ames ,1,0.0001",
+      "1,de Wit,2,0.0001",
+      `2,"The ""Mill"" Trust",1,4`,
+      "3,Ames,1,0",
+      "",
+      "99,Zeller,1,7",
+    ]
+    write_file("register", lines.join("\r\n") + "\r\n")
+    stdout = """
+      level,owner,amount,made up of
+      106,Ames,33.35,0.02 for plot 1; 0.00 for plot 3; 33.33 for plot 4
+      106,Cole,33.34,33.34 for plot 4
+      106,"Hill, A.",33.33,33.33 for plot 4
+      106,"The ""Mill"" Trust",2000.00,2000.00 for plot 2
+      106,de Wit,0.05,0.05 for plot 1
+      110,ESCAPES,,
+
+      """
+    expect schedule_with("--levels 106,110 --present 103 --cell-area 100 --by owner")
+      == CommandResult { exit_code: 1, stdout }
+  })
+}
+
+test "each level has a row of totals, even if nothing is affected" with scenarios {
+  stdout = """
+    level,added storage,plots,bought out,newly flooded,newly cut off,amount
+    103,0,0,0,0,0,0.00
+    106,7200,4,1,1500,200,6775.00
+    109,17500,4,3,2800,0,12275.00
+    110,ESCAPES,,,,,
+
+    """
+  with_example(() => {
+    terms = "--cell-area 100 --cut-off-percent 50 --min-remainder 1000"
+    expect schedule_with("--levels 110,103,106,109 --present 103 {terms} --by level")
+      == CommandResult { exit_code: 1, stdout }
+  })
+}
+
 test "a level that escapes affects no plot, even if the present level escapes too" with scenarios {
   with_example(() => {
     write_register("")
@@ -627,6 +673,7 @@ test "a schedule's levels and terms are checked" with scenarios {
       "--cut-off-percent 101",
       "--cut-off-percent -1",
       "--cut-off-percent 2.5",
+      "--by parish",
       "--min-remainder -1",
       "--min-remainder 1.0000000001",
     ] {

@@ -1,5 +1,5 @@
 // Works out what each candidate level takes from each plot, and what that costs.
-import ./compensation { Award, Loss, Money, Terms }
+import ./compensation { Award, Loss, Money, Payment, Terms }
 import ./flood { Flood }
 import ./land { Fate, Raising }
 import ./ledger
@@ -11,6 +11,25 @@ pub data Candidate { level: Int, costing: Costing? }
 
 // There's an award for each affected plot, in order of number.
 pub data Costing { added_storage: i128, awards: List<Award>, total: Money }
+
+// All that one owner is paid at a level, with an item for each of their affected plots.
+pub data Offer { owner: Text, items: List<Item> }
+pub data Item { plot: Int, amount: Money }
+
+pub fn Offer.amount(self) -> Money { @items.sum(item => item.amount) }
+
+// The offers are in byte order of name.
+pub fn Costing.offers(self) -> List<Offer> {
+  var by_owner = Map<Text, Offer>()
+  for award in @awards {
+    for Payment { owner, amount } in award.payments {
+      edit offer = by_owner.get_or_insert(owner, Offer { owner, items: [] })
+      offer.items.push(Item { plot: award.plot, amount })
+    }
+  }
+
+  by_owner.values().sorted_by(offer => offer.owner[..])
+}
 
 pub type Problem = unregistered(plots: List<Int>) | too_large(level: Int)
 

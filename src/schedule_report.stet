@@ -1,19 +1,32 @@
-// Writes a schedule of compensation as CSV.
+// Writes a schedule of compensation as CSV, by plot, by owner or by level.
 import ./cell_area { CellArea, scaled }
 import ./compensation { Award }
-import ./schedule { Candidate }
+import ./schedule { Candidate, Costing, Offer }
 import ./water_report { escape_flag }
 
-const heading = "level,plot,newly flooded,newly cut off,remainder,bought out,amount"
+pub table Table | heading: Str {
+  plot          | "level,plot,newly flooded,newly cut off,remainder,bought out,amount"
+  owner         | "level,owner,amount,made up of"
+  level         | "level,added storage,plots,bought out,newly flooded,newly cut off,amount"
+}
 
-pub fn write<E>(candidates: [Candidate], area: CellArea, add: fn([u8]) fails E) {
-  add("{heading}\n")
+pub fn write<E>(candidates: [Candidate], by: Table, area: CellArea, add: fn([u8]) fails E) {
+  add("{by.heading}\n")
   for Candidate { level, costing } in candidates {
     if costing is some(priced) {
-      for award in priced.awards { add("{level},{plot_row(award, area)}\n") }
+      for row in rows(priced, by, area) { add("{level},{row}\n") }
     } else {
-      add("{level},{escape_flag}{",".repeat(heading.count(",") - 1)}\n")
+      add("{level},{escape_flag}{",".repeat(by.heading.count(",") - 1)}\n")
     }
+  }
+}
+
+// A level's rows, without their first field.
+fn rows(costing: Costing, by: Table, area: CellArea) -> List<Text> {
+  match by {
+    :plot => costing.awards.map(award => plot_row(award, area))
+    :owner => costing.offers().map(offer => owner_row(offer))
+    :level => [level_row(costing, area)]
   }
 }
 
@@ -22,3 +35,28 @@ fn plot_row(award: Award, area: CellArea) -> Text {
   areas = [loss.newly_flooded, loss.newly_cut_off, loss.remainder].map(cells => scaled(cells, area))
   "{award.plot},{areas.join(",")},{if award.is_bought_out { "yes" } else { "no" }},{award.amount}"
 }
+
+fn owner_row(offer: Offer) -> Text {
+  made_up_of = offer.items.map(item => "{item.amount} for plot {item.plot}").join("; ")
+  "{field(offer.owner)},{offer.amount()},{made_up_of}"
+}
+
+fn level_row(costing: Costing, area: CellArea) -> Text {
+  awards = costing.awards
+  storage = scaled(costing.added_storage, area)
+  bought_out = awards.count(award => award.is_bought_out)
+  flooded = scaled(awards.sum(award => award.loss.newly_flooded), area)
+  cut_off = scaled(awards.sum(award => award.loss.newly_cut_off), area)
+  "{storage},{awards.size},{bought_out},{flooded},{cut_off},{costing.total}"
+}
+
+const needs_quotes = ascii_set(",\"\r\n")
+
+// csv's writer quotes more than this, such as a name that starts with a byte order mark.
+fn field(text: Str) -> Text {
+  if text.find_in(needs_quotes) is none { return text }
+  "\"{text.replace("\"", "\"\"")}\""
+}
+
+expect field("=de Wit; O'Hara") == "=de Wit; O'Hara"
+expect field("a\rb") == "\"a\rb\"" and field("a\nb") == "\"a\nb\""
