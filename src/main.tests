@@ -1,7 +1,8 @@
 // These tests run the real main on a simulated machine.
+import csv
 import server/scenarios { CommandResult, run_command, start_command, write_file }
 import ./model
-import ./samples { Study, random_study }
+import ./samples { Pricing, Study, random_pricing, random_study }
 import ./sites { Site }
 
 // A river runs east along row 4, past a hill at 3,3. There's a hollow at 6,2, behind a pass at 5,2.
@@ -720,8 +721,10 @@ fn table_rows(run: CommandResult, title: Str) -> List<Text> {
   section(run, title).lines()[1..].map(line => single_spaced(line))
 }
 
-fn raising_options(study: Study) -> Text {
-  var options = "--level {study.proposed}"
+fn raising_options(study: Study) -> Text { "--level {study.proposed}{present_options(study)}" }
+
+fn present_options(study: Study) -> Text {
+  var options = ""
   if study.present is some(level) { options += " --present {level}" }
   for road in study.roads { options += " --access {study.site.shape.position(road)}" }
   options
@@ -785,6 +788,106 @@ test "each command flags the levels that escape" (seed: u32) with scenarios {
     expect run_command("map heights {options}").stdout.contains("Water escapes at level")
       == (model.stored(site, study.proposed) is none)
   })
+}
+
+// Writes the files, and returns the command without its `--by`.
+fn prepare_schedule(study: Study, pricing: Pricing) -> Text {
+  site = study.site
+  write_grid("heights", site.heights, site.shape.columns)
+  write_grid("plots", study.owners, site.shape.columns)
+  var lines = csv.Writer.for_programs(',')
+  for entry in pricing.entries {
+    rate = "{entry.rate / 10_000}.{(entry.rate % 10_000).zero_pad(4)}"
+    lines.write_row(["{entry.plot}", entry.owner, "{entry.parts}", rate])
+  }
+
+  write_register(lines.take_text())
+  "schedule heights plots register {site_options(site)}{present_options(study)}"
+    + " --levels {pricing.levels.map(level => "{level}").join(",")} --cell-area {study.cell_area}"
+    + " --cut-off-percent {pricing.percent} --min-remainder {pricing.min_remainder}"
+}
+
+test "each table of a schedule is the model's" (seed: u32) with scenarios {
+  study = random_study(seed, has_gaps: each(false, true))
+  if not study.site.is_dam.has(true) { return }
+  pricing = random_pricing(seed, study)
+  escapes = pricing.levels.any(level => model.stored(study.site, level) is none)
+  with_tool(() => {
+    command = prepare_schedule(study, pricing)
+    for by in ["plot", "owner", "level"] {
+      run = run_command("{command} --by {by}")
+      expect run.exit_code == if escapes { 1 } else { 0 }
+      expect run.stdout.lines()[1..].map(line => Text(line))
+        == pricing.levels.sorted().flat_map(level => {
+          rows = model.schedule_rows(Study { ..study, proposed: level }, pricing, by)
+          rows.map(row => "{level},{row}")
+        })
+    }
+  })
+}
+
+fn cents(amount: Str) -> Int {
+  amount.replace(".", "").to_int() else panic("that's an amount")
+}
+
+// This uses no model, only what the commands print.
+test "a schedule adds up, agrees with the report, and never falls as the level rises" (seed: u32)
+    with scenarios {
+  study = random_study(seed, has_gaps: each(false, true))
+  if not study.site.is_dam.has(true) { return }
+  pricing = random_pricing(seed, study)
+  with_tool(() => {
+    command = prepare_schedule(study, pricing)
+    tables =
+      ["plot", "owner", "level"].map(by => csv.rows(run_command("{command} --by {by}").stdout, ','))
+    var paid_below = Map<Text, Int>()
+    for level in pricing.levels.sorted() {
+      at_level = tables.map(table => table.filter(row => row[0] == "{level}"))
+      [by_plot, by_owner, [totals]] = at_level else panic("a level has one row of totals")
+      options = "{site_options(study.site)}{present_options(study)} --cell-area {study.cell_area}"
+      report = run_command("report heights plots {options} --level {level}")
+      if report.exit_code == 1 {
+        expect at_level.all(rows => rows.size == 1 and rows[0][1..].join("") == "ESCAPES")
+        continue
+      }
+
+      accounts =
+        table_rows(report, "Area of each plot").map(row => row.split(' ').map(word => Text(word)))
+      expect by_plot.map(row => row[1..4].join(" "))
+        == accounts
+          .filter(row => row[0] != "all" and (row[4] != "0" or row[5] != "0"))
+          .map(row => "{row[0]} {row[4]} {row[5]}")
+      expect totals[4..6] == accounts[accounts.size - 1][4..6]
+
+      var paid = Map<Text, Int>()
+      for row in by_owner {
+        for item in row[3].split_text("; ") {
+          (amount, some(plot)) = item.cut_text(" for plot ") else panic("an item names its plot")
+          paid.get_or_insert(plot, 0) += cents(amount)
+        }
+      }
+
+      expect paid == Map.of(by_plot, row => (row[1], cents(row[6])))
+      expect by_owner.sum(row => cents(row[2])) == cents(totals[6])
+      for plot, before in paid_below { expect paid[plot] >= before }
+      paid_below = paid
+    }
+  })
+}
+
+test "generated schedules often pay for cut off land, both in a buyout and not" {
+  var bought = 0, kept = 0
+  for seed in 0..200 {
+    study = random_study(u32(seed))
+    pricing = random_pricing(u32(seed), study)
+    at_first = Study { ..study, proposed: pricing.levels[0] }
+    if model.stored(study.site, at_first.proposed) is none { continue }
+    cut_off = model.bills(at_first, pricing).filter(bill => bill.cut_off > 0 and bill.cents > 0)
+    if cut_off.any(bill => bill.is_bought) { bought += 1 }
+    if cut_off.any(bill => not bill.is_bought) { kept += 1 }
+  }
+
+  expect bought >= 15 and kept >= 15
 }
 
 test "generated studies often have a second road that matters, and each kind of cut off land" {

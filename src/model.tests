@@ -1,5 +1,5 @@
 // A slow, plain model, written from the rules in NOTES.md. It calls none of the program's code.
-import ./samples { Study }
+import ./samples { Pricing, Study }
 import ./sites { Site }
 
 // Marks the open sources, and then any open cell beside a marked one, until nothing changes. Two
@@ -298,4 +298,79 @@ pub fn join_rows(site: Site) -> List<Text> {
   }
 
   labels.chunks(site.shape.columns).map(row => row.join(" "))
+}
+
+// An affected plot, with its areas in the user's units.
+pub data Bill { plot: Int, flooded: Int, cut_off: Int, remainder: Int, is_bought: Bool, cents: Int }
+
+pub fn bills(study: Study, pricing: Pricing) -> List<Bill> {
+  Change { was_wet, is_wet, had_access, has_access } = change(study)
+  Set.of(study.owners).keys().sorted().filter_map(plot => {
+    cells = List.filled_by(is_wet.size, cell => cell).filter(cell => study.owners[cell] == plot)
+    flooded = study.cell_area * cells.count(cell => is_wet[cell] and not was_wet[cell])
+    cut_off = study.cell_area
+      * cells.count(cell => not is_wet[cell] and had_access[cell] and not has_access[cell])
+    if flooded + cut_off == 0 { return none }
+    remainder = study.cell_area * cells.count(cell => has_access[cell])
+    rate = pricing.entries.filter(entry => entry.plot == plot)[0].rate
+    is_bought = remainder < pricing.min_remainder
+    millionths = if is_bought {
+      (flooded + cut_off + remainder) * rate * 100
+    } else {
+      flooded * rate * 100 + cut_off * rate * pricing.percent
+    }
+
+    Bill { plot, flooded, cut_off, remainder, is_bought, cents: (millionths + 5000) / 10_000 }
+  })
+}
+
+// An owner gets a leftover cent if there are more of those than owners with a better claim to one.
+fn share_of(bill: Bill, pricing: Pricing, owner: Str) -> Int? {
+  entries = pricing.entries.filter(entry => entry.plot == bill.plot)
+  line = try entries.find_where(entry => entry.owner == owner)
+  whole = entries.sum(entry => entry.parts)
+  floors = entries.map(entry => bill.cents * entry.parts / whole)
+  lost = entries.map(entry => bill.cents * entry.parts % whole)
+  ahead = lost[..line].count(other => other >= lost[line])
+    + lost[line..].count(other => other > lost[line])
+  floors[line] + Int(ahead < bill.cents - floors.sum())
+}
+
+fn money(cents: Int) -> Text { "{cents / 100}.{(cents % 100).zero_pad(2)}" }
+
+fn owner_rows(owed: [Bill], pricing: Pricing) -> List<Text> {
+  names = Set.of(pricing.entries.map(entry => entry.owner)).keys()
+  names.sorted_by(name => name.bytes).filter_map(name => {
+    items = owed.filter_map(bill => (bill.plot, try share_of(bill, pricing, name)))
+    if items.is_empty() { return none }
+    field = if name.has(',') or name.has('"') { "\"{name.replace("\"", "\"\"")}\"" } else { name }
+    made_up_of = items.map(((plot, cents)) => "{money(cents)} for plot {plot}").join("; ")
+    "{field},{money(items.sum(item => item.1))},{made_up_of}"
+  })
+}
+
+// The rows of the table that `--by` names, for the study's proposed level.
+pub fn schedule_rows(study: Study, pricing: Pricing, by: Str) -> List<Text> {
+  (_, volume) = stored(study.site, study.proposed)
+    else return [if by == "owner" { "ESCAPES,," } else { "ESCAPES,,,,," }]
+
+  owed = bills(study, pricing)
+  if by == "owner" { return owner_rows(owed, pricing) }
+  if by == "plot" {
+    return owed.map(bill => {
+      bought = if bill.is_bought { "yes" } else { "no" }
+      "{bill.plot},{bill.flooded},{bill.cut_off},{bill.remainder},{bought},{money(bill.cents)}"
+    })
+  }
+
+  (_, present_volume) = stored(study.site, study.present else Int.min_value())
+    else panic("the present level is held too")
+  figures = [
+    (volume - present_volume) * study.cell_area,
+    owed.size,
+    owed.count(bill => bill.is_bought),
+    owed.sum(bill => bill.flooded),
+    owed.sum(bill => bill.cut_off),
+  ]
+  ["{figures.map(figure => "{figure}").join(",")},{money(owed.sum(bill => bill.cents))}"]
 }

@@ -104,3 +104,33 @@ pub fn random_study(seed: u32, has_gaps: Bool = false) -> Study {
     step: max(rng.below(4), 1),
   }
 }
+
+// A line of the register. The rate is in ten-thousandths.
+pub data Entry { plot: Int, owner: Text, parts: Int, rate: Int }
+
+// What a user gives `schedule`, beside a study.
+pub data Pricing { levels: List<Int>, entries: List<Entry>, percent: Int, min_remainder: Int }
+
+// The levels and the register's lines are in any order. Small rates and parts make ties common.
+pub fn random_pricing(seed: u32, study: Study) -> Pricing {
+  var rng = random.new(seed ^ 2)
+  lowest = study.present else (study.site.heights[study.site.start] + 1)
+  var levels = List.filled_by(6, step => lowest + step), entries = List<Entry>()
+  rng.shuffle(edit levels)
+  for plot in [-5, 0, 5, 10, 99] {
+    var names: List<Text> = ["Ames", "ames", "Hill, A.", "The \"Mill\"", "Éluard"]
+    rng.shuffle(edit names)
+    rate = [0, 25, 50 * rng.below(9), rng.below(99_999)][max(rng.below(4), rng.below(4))]
+    for owner in names.first_items(rng.between(1, 4)) {
+      entries.push(Entry { plot, owner, parts: rng.between(1, 3), rate })
+    }
+  }
+
+  rng.shuffle(edit entries)
+  Pricing {
+    levels: levels.first_items(rng.between(2, 4)),
+    entries,
+    percent: [0, 50, 100, rng.below(101)][rng.below(4)],
+    min_remainder: rng.below(12) * study.cell_area + rng.below(2),
+  }
+}
