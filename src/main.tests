@@ -640,11 +640,12 @@ test "a level that escapes affects no plot, even if the present level escapes to
 test "every affected plot that the register lacks is named" with scenarios {
   with_example(() => {
     options = "--levels 104,106 --present 103 --cell-area 100"
+    missing = "affected plots are missing from the register"
     write_file("plots", example_plots.replace("3", "317"))
     write_register("1,Ames,1,2.50\n2,Brook Farm,1,4\n4,Cole,1,3\n")
-    expect schedule_with(options) == refused("the register lacks 1 affected plot: 317")
+    expect schedule_with(options) == refused("{missing}: 317")
     write_register("2,Brook Farm,1,4\n")
-    expect schedule_with(options) == refused("the register lacks 3 affected plots: 1, 4, 317")
+    expect schedule_with(options) == refused("{missing}: 1, 4, 317")
   })
 }
 

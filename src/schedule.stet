@@ -37,8 +37,7 @@ pub Problem is Shown {
   fn text(self) -> Text {
     match self {
       :unregistered(plots) =>
-        "the register lacks {plots.size.with_noun("affected plot", "affected plots")}: "
-          + plots.map(plot => "{plot}").join(", ")
+        "affected plots are missing from the register: {plots.map(plot => "{plot}").join(", ")}"
       :too_large(level) =>
         "the amounts at level {level} come to more than {Money.units(Int.max_value())}, "
           + "which is too large to keep exact"
