@@ -25,8 +25,49 @@ const units_per_cent = 10_000_000_000_000
 
 pub fn Loss.is_affected(self) -> Bool { @newly_flooded > 0 or @newly_cut_off > 0 }
 
+spec fn keeps_too_little(loss: Loss, terms: Terms) -> Bool {
+  loss.remainder * terms.cell_area.units < terms.min_remainder.units
+}
+
+// The land that's paid for, in hundredths of a cell.
+spec fn paid_land(loss: Loss, terms: Terms) -> Int {
+  if keeps_too_little(loss, terms) {
+    100 * (loss.newly_flooded + loss.newly_cut_off + loss.remainder)
+  } else {
+    100 * loss.newly_flooded + terms.cut_off_percent * loss.newly_cut_off
+  }
+}
+
+// The rule itself: the exact price, rounded once to the cent, with halves going up.
+pub spec fn cents_due(loss: Loss, rate: Rate, terms: Terms) -> Int {
+  exact = paid_land(loss, terms) * (terms.cell_area.units * rate.units)
+  (exact + 5_000_000_000_000) / 10_000_000_000_000
+}
+
+// Each owner is paid to within a cent of their exact share, and no cent is lost or added.
+spec fn is_division(amount: Money, shares: [Share], payments: [Payment]) -> Bool {
+  whole = shares.sum(share => share.parts)
+  payments.size == shares.size
+    and payments.sum(payment => payment.amount.units) == amount.units
+    and every at, share in shares {
+      payments[at].owner == share.owner
+        and (payments[at].amount.units * whole - amount.units * share.parts).abs() < whole
+    }
+}
+
+pub spec fn Award.follows(self, holding: Holding, terms: Terms) -> Bool {
+  @is_bought_out == keeps_too_little(@loss, terms)
+    and @amount.units == cents_due(@loss, holding.rate, terms)
+    and is_division(@amount, holding.shares, @payments)
+}
+
 // Returns none if the amount is too large for Money.
 pub fn award(plot: Int, loss: Loss, holding: Holding, terms: Terms) -> Award? {
+  claim (result is none) == (cents_due(loss, holding.rate, terms) > Int.max_value())
+  claim if result is some(made) {
+    made.plot == plot and made.loss == loss and made.follows(holding, terms)
+  }
+
   amount = try price(loss, holding.rate, terms)
   Award {
     plot,
@@ -42,6 +83,9 @@ fn is_bought_out(loss: Loss, terms: Terms) -> Bool {
 }
 
 fn price(loss: Loss, rate: Rate, terms: Terms) -> Money? {
+  claim (result is none) == (cents_due(loss, rate, terms) > Int.max_value())
+  claim if result is some(amount) { amount.units == cents_due(loss, rate, terms) }
+
   percent_of_a_cell: i128 = if is_bought_out(loss, terms) {
     100 * (i128(loss.newly_flooded) + loss.newly_cut_off + loss.remainder)
   } else {
@@ -56,8 +100,27 @@ fn price(loss: Loss, rate: Rate, terms: Terms) -> Money? {
 
 fn divide(amount: Money, shares: [Share]) -> List<Payment> {
   require shares.size >= 1
+  claim is_division(amount, shares, result)
 
   amounts = amount.split_by_weights(shares.map(share => Int(share.parts)))
     else panic("every owner has at least one part")
   List.filled_by(shares.size, at => Payment { owner: shares[at].owner, amount: amounts[at] })
+}
+
+// This is how a plot's loss changes as the level rises.
+pub spec fn Loss.grows_into(self, later: Loss) -> Bool {
+  @newly_flooded <= later.newly_flooded
+    and @newly_flooded + @newly_cut_off <= later.newly_flooded + later.newly_cut_off
+    and @newly_flooded + @newly_cut_off + @remainder
+      <= later.newly_flooded + later.newly_cut_off + later.remainder
+    and later.remainder <= @remainder
+}
+
+pub proof fn greater_loss_earns_no_less(loss: Loss, later: Loss, rate: Rate, terms: Terms) {
+  require loss.grows_into(later)
+  claim cents_due(loss, rate, terms) <= cents_due(later, rate, terms)
+
+  // A plot that's bought out stays so, and flooded land is never paid less than cut off land.
+  prove if keeps_too_little(loss, terms) { keeps_too_little(later, terms) }
+  prove paid_land(loss, terms) <= paid_land(later, terms)
 }
