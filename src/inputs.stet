@@ -147,8 +147,25 @@ pub Levels is FromText {
   }
 }
 
+pub spec fn are_raisings_of(
+  at: Site,
+  present: Int?,
+  levels: Levels,
+  access: [Position],
+  made: [Raising],
+) -> Bool {
+  made.size == levels.given.size and every i, level in levels.given.sorted() {
+    is_raising_of(at, present, level, access, made[i])
+  }
+}
+
 // Returns a raising from the present level to each candidate, lowest first.
 pub fn raisings(flood: Flood, present: Int?, levels: Levels, access: [Position]) -> List<Raising> {
+  claim if succeeds { are_raisings_of(flood.site, present, levels, access, result) }
+  claim if succeeds {
+    every i in 1..result.size { result[i - 1].proposed < result[i].proposed }
+  }
+
   rising = levels.given.sorted()
   for at in 1..rising.size {
     if rising[at - 1] == rising[at] { fail Refusal { message: "--levels has {rising[at]} twice" } }

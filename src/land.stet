@@ -44,6 +44,54 @@ pub spec fn is_fate(site: Site, raising: Raising, cell: Cell, fate: Fate) -> Boo
     and (fate == :already_cut_off) == (not is_flooded and not had_access)
 }
 
+// Each cell's fate, in reading order.
+pub spec fn all_fates(site: Site, raising: Raising) -> [Fate] {
+  opaque
+
+  claim result.size == site.heights.size
+  claim every cell, fate in result { fate == fate_of(site, raising, cell) }
+
+  range_list(0, site.heights.size).map(cell => fate_of(site, raising, cell))
+}
+
+spec fn fate_of(site: Site, raising: Raising, cell: Cell) -> Fate {
+  if site.floods(cell, raising.present) { return :already_flooded }
+  if site.floods(cell, raising.proposed) { return :newly_flooded }
+  if not has_access(site, raising.entrances, cell, raising.present) { return :already_cut_off }
+  if has_access(site, raising.entrances, cell, raising.proposed) {
+    :keeps_access
+  } else {
+    :newly_cut_off
+  }
+}
+
+// Both start from the same water and roads.
+pub spec fn Raising.is_up_to(self, higher: Raising) -> Bool {
+  @present == higher.present
+    and @proposed <= higher.proposed
+    and every cell: Cell { @entrances.has(cell) == higher.entrances.has(cell) }
+}
+
+// A higher level leaves a cell as it was, floods it, or takes its access.
+pub spec fn Fate.can_become(self, later: Fate) -> Bool {
+  later == self
+    or (not @is_flooded and later == :newly_flooded)
+    or (self == :keeps_access and later == :newly_cut_off)
+}
+
+pub proof fn higher_level_spares_nothing(site: Site, lower: Raising, higher: Raising, cell: Cell) {
+  require lower.is_up_to(higher)
+  claim fate_of(site, lower, cell).can_become(fate_of(site, higher, cell))
+
+  if site.floods(cell, lower.proposed) {
+    raising_dries_nothing(site, cell, lower.proposed, higher.proposed)
+  }
+
+  if has_access(site, higher.entrances, cell, higher.proposed) {
+    raising_gives_no_access(site, Raising { ..higher, present: lower.proposed }, cell)
+  }
+}
+
 // So land that's shown as already cut off really has no access after the raising either.
 pub proof fn raising_gives_no_access(site: Site, raising: Raising, cell: Cell) {
   require has_access(site, raising.entrances, cell, raising.proposed)
@@ -87,6 +135,7 @@ pub proof fn dam_is_a_path(site: Site, entrances: [Cell], level: Int, a: Cell, b
 pub fn fates(flood: Flood, raising: Raising) -> List<Fate> {
   claim result.size == flood.site.heights.size
   claim every cell, fate in result { is_fate(flood.site, raising, cell, fate) }
+  claim result == all_fates(flood.site, raising)
 
   was_cut_off = cut_off_cells(flood, raising.entrances, raising.present)
   is_cut_off = cut_off_cells(flood, raising.entrances, raising.proposed)

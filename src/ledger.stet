@@ -15,7 +15,7 @@ pub data Account {
   already_cut_off: Int = 0,
 }
 
-spec fn cells_with(plots: [Int], fates: [Fate], plot: Int, fate: Fate) -> Int {
+pub spec fn cells_with(plots: [Int], fates: [Fate], plot: Int, fate: Fate) -> Int {
   range_list(0, plots.size).count(cell => plots[cell] == plot and fates.get(cell) == fate)
 }
 
@@ -26,7 +26,10 @@ spec fn is_account_of(plots: [Int], fates: [Fate], plot: Int, account: Account) 
     and account.newly_flooded == cells_with(plots, fates, plot, :newly_flooded)
     and account.newly_cut_off == cells_with(plots, fates, plot, :newly_cut_off)
     and account.already_cut_off == cells_with(plots, fates, plot, :already_cut_off)
-    and account.newly_cut_off + account.already_cut_off <= account.dry
+    and account.dry
+      == account.newly_cut_off
+        + account.already_cut_off
+        + cells_with(plots, fates, plot, :keeps_access)
 }
 
 // Takes each cell's plot number and fate, and returns an account for each plot number.

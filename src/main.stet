@@ -13,7 +13,7 @@ import ./land { Fate }
 import ./land_report
 import ./maps
 import ./register { Register }
-import ./schedule
+import ./schedule { Candidate }
 import ./schedule_report
 import ./sites { usual_no_data }
 import ./water_report
@@ -128,6 +128,18 @@ fn run(options: Options, add: fn([u8]) fails io.Error) -> u8 {
     options.command is :joins(heights) and is_flood_of(heights, options, flood)
   }
 
+  claim before run_schedule(flood, owners, holdings, used, _) {
+    options.command is :schedule(heights, plots, register_file, asked)
+      and used == asked
+      and is_flood_of(heights, options, flood)
+      and (any read_register(file) returned found {
+        file == register_file and identical(holdings, found)
+      })
+      and any read_grid(file) returned grid {
+        file == plots and grid.shape == flood.site.shape and owners == grid.values
+      }
+  }
+
   match options.command {
     :report(heights, plots, report) => {
       flood = read_flood(heights, options)
@@ -235,6 +247,29 @@ fn run_joins(flood: Flood, add: fn([u8]) fails io.Error) -> u8 {
   0
 }
 
+// These are the user's levels, lowest first, priced by the user's register and terms.
+spec fn is_schedule_of(
+  flood: Flood,
+  plots: [Int],
+  holdings: Register,
+  asked: Schedule,
+  candidates: [Candidate],
+) -> Bool {
+  terms = Terms {
+    cell_area: asked.cell_area,
+    cut_off_percent: asked.cut_off_percent,
+    min_remainder: asked.min_remainder,
+  }
+
+  any inputs.raisings(_, _, _, _) returned raisings {
+    inputs.are_raisings_of(flood.site, asked.present, asked.levels, asked.access, raisings)
+      and candidates.size == raisings.size
+      and every at, candidate in candidates {
+        schedule.is_candidate_of(flood.site, plots, raisings[at], holdings, terms, candidate)
+      }
+  }
+}
+
 // Every level is priced before any is written, so that a refusal gives no output.
 fn run_schedule(
   flood: Flood,
@@ -243,6 +278,26 @@ fn run_schedule(
   asked: Schedule,
   add: fn([u8]) fails io.Error,
 ) -> u8 {
+  proved require plots.size == flood.site.heights.size
+  claim before schedule_report.write(used, by, unit, _) {
+    is_schedule_of(flood, plots, holdings, asked, used)
+      and by == asked.by
+      and unit == asked.cell_area
+  }
+
+  // A higher level never lowers a plot's amount.
+  claim before schedule_report.write(used, _, _, _) {
+    every below in used {
+      every above in used {
+        if below.level <= above.level { below.pays_at_most(above) }
+      }
+    }
+  }
+
+  claim if succeeds {
+    result == if asked.levels.given.any(level => flood.site.escapes(level)) { 1 } else { 0 }
+  }
+
   raisings = inputs.raisings(flood, asked.present, asked.levels, asked.access)
   terms = Terms {
     cell_area: asked.cell_area,
@@ -252,6 +307,23 @@ fn run_schedule(
 
   candidates = schedule.candidates(flood, plots, raisings, holdings, terms) catch problem {
     fail Refusal { message: "{problem}" }
+  }
+
+  prove every i, below in candidates {
+    every j, above in candidates {
+      if below.level <= above.level { below.pays_at_most(above) }
+    }
+  } by {
+    schedule.higher_level_pays_no_less(
+      flood.site,
+      plots,
+      raisings[i],
+      raisings[j],
+      holdings,
+      terms,
+      below,
+      above,
+    )
   }
 
   schedule_report.write(candidates, asked.by, asked.cell_area, add)
@@ -270,6 +342,7 @@ fn main() -> u8 {
   // A command's exit code is the program's, unless its output was lost.
   claim io.with_stdout failed _ or every run_report returned code { result == code }
   claim io.with_stdout failed _ or every run_map returned code { result == code }
+  claim io.with_stdout failed _ or every run_schedule returned code { result == code }
 
   options = cli.read<Options>("floodledger", reject_repeats: true) catch e { return cli.report(e) }
   var exit_code: u8 = 0

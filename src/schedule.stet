@@ -2,33 +2,93 @@
 import ./compensation { Award, Loss, Money, Payment, Terms }
 import ./flood { Flood }
 import ./land { Fate, Raising }
-import ./ledger
+import ./ledger { cells_with }
 import ./register { Register }
-import ./storage { Curve }
+import ./sites { Site }
+import ./storage { Curve, water_volume }
 
 // A level that escapes has no costing.
 pub data Candidate { level: Int, costing: Costing? }
 
 // There's an award for each affected plot, in order of number.
-pub data Costing { added_storage: i128, awards: List<Award>, total: Money }
+pub type Costing {
+  pub readonly added_storage: i128,
+  pub readonly awards: List<Award>,
+  pub readonly total: Money,
+}
+  claim @total.units == @awards.sum(award => award.amount.units)
+  claim every award in @awards {
+    award.payments.sum(payment => payment.amount.units) == award.amount.units
+  }
 
 // All that one owner is paid at a level, with an item for each of their affected plots.
 pub data Offer { owner: Text, items: List<Item> }
 pub data Item { plot: Int, amount: Money }
 
-pub fn Offer.amount(self) -> Money { @items.sum(item => item.amount) }
+pub fn Offer.amount(self) -> Money {
+  claim result.units == @cents()
+
+  @items.sum(item => item.amount)
+}
+
+spec fn Offer.cents(self) -> Int { @items.sum(item => item.amount.units) }
+
+spec fn Offer.cents_for(self, plot: Int) -> Int {
+  @items.sum(item => if item.plot == plot { item.amount.units } else { 0 })
+}
 
 // The offers are in byte order of name.
 pub fn Costing.offers(self) -> List<Offer> {
+  claim result.sum(offer => offer.cents()) == @total.units
+  claim every plot: Int {
+    result.sum(offer => offer.cents_for(plot)) == awarded_for(@awards, plot)
+  }
+
   var by_owner = Map<Text, Offer>()
-  for award in @awards {
-    for Payment { owner, amount } in award.payments {
-      edit offer = by_owner.get_or_insert(owner, Offer { owner, items: [] })
-      offer.items.push(Item { plot: award.plot, amount })
+  for at, award in @awards {
+    invariant by_owner.values().sum(offer => offer.cents())
+      == @awards[..at].sum(done => done.amount.units)
+    invariant every plot: Int {
+      by_owner.values().sum(offer => offer.cents_for(plot)) == awarded_for(@awards[..at], plot)
     }
+
+    add_items(edit by_owner, award)
   }
 
   by_owner.values().sorted_by(offer => offer.owner[..])
+}
+
+spec fn awarded_for(awards: [Award], plot: Int) -> Int {
+  awards.sum(award => if award.plot == plot { award.amount.units } else { 0 })
+}
+
+fn add_items(edit by_owner: Map<Text, Offer>, award: Award) {
+  spec paid = award.payments.sum(payment => payment.amount.units)
+  claim by_owner.values().sum(offer => offer.cents())
+    == (old by_owner).values().sum(offer => offer.cents()) + paid
+  claim every plot: Int {
+    by_owner.values().sum(offer => offer.cents_for(plot))
+      == (old by_owner).values().sum(offer => offer.cents_for(plot))
+        + if plot == award.plot { paid } else { 0 }
+  }
+
+  for at, Payment { owner, amount } in award.payments {
+    invariant by_owner.values().sum(offer => offer.cents())
+      == (old by_owner).values().sum(offer => offer.cents())
+        + award.payments[..at].sum(payment => payment.amount.units)
+    invariant every plot: Int {
+      by_owner.values().sum(offer => offer.cents_for(plot))
+        == (old by_owner).values().sum(offer => offer.cents_for(plot))
+          + if plot == award.plot {
+            award.payments[..at].sum(payment => payment.amount.units)
+          } else {
+            0
+          }
+    }
+
+    edit offer = by_owner.get_or_insert(owner, Offer { owner, items: [] })
+    offer.items.push(Item { plot: award.plot, amount })
+  }
 }
 
 pub type Problem = unregistered(plots: List<Int>) | too_large(level: Int)
@@ -48,6 +108,57 @@ pub Problem is Shown {
 // What a level does, before it's priced.
 data Impact { added_storage: i128, losses: List<(Int, Loss)> }
 
+spec fn is_loss_of(plots: [Int], fates: [Fate], plot: Int, loss: Loss) -> Bool {
+  loss.newly_flooded == cells_with(plots, fates, plot, :newly_flooded)
+    and loss.newly_cut_off == cells_with(plots, fates, plot, :newly_cut_off)
+    and loss.remainder == cells_with(plots, fates, plot, :keeps_access)
+}
+
+spec fn is_affected(plots: [Int], fates: [Fate], plot: Int) -> Bool {
+  cells_with(plots, fates, plot, :newly_flooded) + cells_with(plots, fates, plot, :newly_cut_off)
+    > 0
+}
+
+// Each affected plot is listed once, in order of number, and no other is.
+spec fn are_losses(plots: [Int], fates: [Fate], losses: [(Int, Loss)]) -> Bool {
+  (every plot: Int {
+    is_affected(plots, fates, plot) == any entry in losses { entry.0 == plot }
+  })
+    and (every entry in losses { is_loss_of(plots, fates, entry.0, entry.1) })
+    and every i in 1..losses.size { losses[i - 1].0 < losses[i].0 }
+}
+
+spec fn is_impact_of(site: Site, plots: [Int], raising: Raising, impact: Impact) -> Bool {
+  impact.added_storage == water_volume(site, raising.proposed) - water_volume(site, raising.present)
+    and are_losses(plots, land.all_fates(site, raising), impact.losses)
+}
+
+spec fn is_priced_by(register: Register, terms: Terms, costing: Costing) -> Bool {
+  every award in costing.awards {
+    register.get(award.plot) is some(holding) and award.follows(holding, terms)
+  }
+}
+
+spec fn Costing.losses(self) -> [(Int, Loss)] { @awards.map(award => (award.plot, award.loss)) }
+
+pub spec fn is_candidate_of(
+  site: Site,
+  plots: [Int],
+  raising: Raising,
+  register: Register,
+  terms: Terms,
+  candidate: Candidate,
+) -> Bool {
+  candidate.level == raising.proposed
+    and (candidate.costing is none) == site.escapes(raising.proposed)
+    and if candidate.costing is some(costing) {
+      costing.added_storage
+          == water_volume(site, raising.proposed) - water_volume(site, raising.present)
+        and are_losses(plots, land.all_fates(site, raising), costing.losses())
+        and is_priced_by(register, terms, costing)
+    }
+}
+
 pub fn candidates(
   flood: Flood,
   plots: [Int],
@@ -55,9 +166,16 @@ pub fn candidates(
   register: Register,
   terms: Terms,
 ) -> List<Candidate> {
+  claim if succeeds {
+    result.size == raisings.size and every at, candidate in result {
+      is_candidate_of(flood.site, plots, raisings[at], register, terms, candidate)
+    }
+  }
+
   curve = Curve(flood)
   impacts = raisings.map(raising => impact_of(flood, curve, plots, raising))
-  check_registered(impacts, register)
+  missing = unregistered_plots(impacts, register)
+  if not missing.is_empty() { fail Problem.unregistered(missing) }
 
   var found = List<Candidate>()
   for at, raising in raisings {
@@ -75,6 +193,10 @@ pub fn candidates(
 
 // Returns none if water escapes.
 fn impact_of(flood: Flood, curve: Curve, plots: [Int], raising: Raising) -> Impact? {
+  proved require curve.site == flood.site
+  claim (result is none) == flood.site.escapes(raising.proposed)
+  claim if result is some(impact) { is_impact_of(flood.site, plots, raising, impact) }
+
   :held(_, volume) = curve.at(raising.proposed) else return none
   :held(_, present_volume) =
     curve.at(raising.present) else panic("water that's held at one level is held at any lower one")
@@ -85,9 +207,20 @@ fn impact_of(flood: Flood, curve: Curve, plots: [Int], raising: Raising) -> Impa
 }
 
 fn affected_plots(plots: [Int], fates: [Fate]) -> List<(Int, Loss)> {
+  claim are_losses(plots, fates, result)
+
   accounts = ledger.accounts(plots, fates)
+  numbers = accounts.keys().sorted()
   var losses = List<(Int, Loss)>()
-  for plot in accounts.keys().sorted() {
+  for at, plot in numbers {
+    invariant every number: Int {
+      (numbers[..at].has(number) and is_affected(plots, fates, number))
+        == any entry in losses { entry.0 == number }
+    }
+
+    invariant every entry in losses { is_loss_of(plots, fates, entry.0, entry.1) }
+    invariant every i in 1..losses.size { losses[i - 1].0 < losses[i].0 }
+
     account = accounts[plot]
     loss = Loss {
       newly_flooded: account.newly_flooded,
@@ -101,20 +234,36 @@ fn affected_plots(plots: [Int], fates: [Fate]) -> List<(Int, Loss)> {
   losses
 }
 
-fn check_registered(impacts: [Impact?], register: Register) {
+spec fn is_missing(impacts: [Impact?], register: Register, plot: Int) -> Bool {
+  not register.has(plot) and any held in impacts {
+    held is some(impact) and any entry in impact.losses { entry.0 == plot }
+  }
+}
+
+fn unregistered_plots(impacts: [Impact?], register: Register) -> List<Int> {
+  claim every plot: Int { result.has(plot) == is_missing(impacts, register, plot) }
+
   var missing = Set<Int>()
-  for held in impacts {
-    impact = held else continue
-    for (plot, _) in impact.losses {
-      if not register.has(plot) { missing.add(plot) }
+  for at, held in impacts {
+    invariant every plot: Int {
+      missing.has(plot) == is_missing(impacts[..at], register, plot)
     }
+
+    impact = held else continue
+    missing.extend(impact.losses.map(entry => entry.0).filter(plot => not register.has(plot)))
   }
 
-  if not missing.is_empty() { fail Problem.unregistered(missing.keys().sorted()) }
+  missing.keys().sorted()
 }
 
 // Returns none if the total is too large for Money.
 fn cost(impact: Impact, register: Register, terms: Terms) -> Costing? {
+  claim if result is some(costing) {
+    costing.added_storage == impact.added_storage
+      and costing.losses() == impact.losses
+      and is_priced_by(register, terms, costing)
+  }
+
   var awards = List<Award>(), total: Money = 0
   for (plot, loss) in impact.losses {
     award = try compensation.award(plot, loss, register[plot], terms)
@@ -123,4 +272,75 @@ fn cost(impact: Impact, register: Register, terms: Terms) -> Costing? {
   }
 
   Costing { added_storage: impact.added_storage, awards, total }
+}
+
+// A plot that's paid at one level is paid at least as much at any higher one that doesn't escape.
+pub spec fn Candidate.pays_at_most(self, higher: Candidate) -> Bool {
+  if @costing is some(below) and higher.costing is some(above) {
+    every award in below.awards {
+      any later in above.awards { later.plot == award.plot and later.amount >= award.amount }
+    }
+  }
+}
+
+pub proof fn higher_level_pays_no_less(
+  site: Site,
+  plots: [Int],
+  lower: Raising,
+  higher: Raising,
+  register: Register,
+  terms: Terms,
+  below: Candidate,
+  above: Candidate,
+) {
+  require plots.size == site.heights.size and lower.is_up_to(higher)
+  require is_candidate_of(site, plots, lower, register, terms, below)
+  require is_candidate_of(site, plots, higher, register, terms, above)
+  claim below.pays_at_most(above)
+
+  fates = land.all_fates(site, lower)
+  later_fates = land.all_fates(site, higher)
+  prove every cell in 0..fates.size { fates[cell].can_become(later_fates[cell]) } by {
+    land.higher_level_spares_nothing(site, lower, higher, cell)
+  }
+
+  if below.costing is some(cheaper) and above.costing is some(dearer) {
+    prove every award in cheaper.awards {
+      any later in dearer.awards { later.plot == award.plot and later.amount >= award.amount }
+    } by {
+      counts_grow(plots, fates, later_fates, award.plot)
+      listed_iff_affected(plots, fates, cheaper, award.plot)
+      listed_iff_affected(plots, later_fates, dearer, award.plot)
+      if dearer.awards.first_where(later => later.plot == award.plot) is some(later) {
+        compensation.greater_loss_earns_no_less(
+          award.loss,
+          later.loss,
+          register[award.plot].rate,
+          terms,
+        )
+      }
+    }
+  }
+}
+
+proof fn listed_iff_affected(plots: [Int], fates: [Fate], costing: Costing, plot: Int) {
+  require are_losses(plots, fates, costing.losses())
+  claim is_affected(plots, fates, plot) == any award in costing.awards { award.plot == plot }
+  claim every award in costing.awards { is_loss_of(plots, fates, award.plot, award.loss) }
+
+  prove every at, award in costing.awards { costing.losses()[at] == (award.plot, award.loss) }
+}
+
+proof fn counts_grow(plots: [Int], fates: [Fate], later: [Fate], plot: Int) {
+  spec flooded =
+    cells_with(plots, later, plot, :newly_flooded) - cells_with(plots, fates, plot, :newly_flooded)
+  spec cut_off =
+    cells_with(plots, later, plot, :newly_cut_off) - cells_with(plots, fates, plot, :newly_cut_off)
+  spec kept =
+    cells_with(plots, later, plot, :keeps_access) - cells_with(plots, fates, plot, :keeps_access)
+
+  require plots.size == fates.size and later.size == fates.size
+  require every cell in 0..fates.size { fates[cell].can_become(later[cell]) }
+
+  claim flooded >= 0 and flooded + cut_off >= 0 and flooded + cut_off + kept >= 0 and kept <= 0
 }

@@ -9,7 +9,7 @@ spec fn flooded_cells(site: Site, level: Int) -> Int {
   range_list(0, site.heights.size).count(cell => site.floods(cell, level))
 }
 
-spec fn water_volume(site: Site, level: Int) -> Int {
+pub spec fn water_volume(site: Site, level: Int) -> Int {
   range_list(0, site.heights.size).sum(cell => depth(site, cell, level))
 }
 
