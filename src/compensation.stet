@@ -120,7 +120,9 @@ pub proof fn greater_loss_earns_no_less(loss: Loss, later: Loss, rate: Rate, ter
   require loss.grows_into(later)
   claim cents_due(loss, rate, terms) <= cents_due(later, rate, terms)
 
-  // A plot that's bought out stays so, and flooded land is never paid less than cut off land.
+  // A plot that's bought out stays so.
   prove if keeps_too_little(loss, terms) { keeps_too_little(later, terms) }
+
+  // Flooded land is never paid less than cut off land.
   prove paid_land(loss, terms) <= paid_land(later, terms)
 }

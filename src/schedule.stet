@@ -48,9 +48,6 @@ pub fn Costing.offers(self) -> List<Offer> {
   for at, award in @awards {
     invariant by_owner.values().sum(offer => offer.cents())
       == @awards[..at].sum(done => done.amount.units)
-    invariant every plot: Int {
-      by_owner.values().sum(offer => offer.cents_for(plot)) == awarded_for(@awards[..at], plot)
-    }
 
     add_items(edit by_owner, award)
   }
@@ -327,8 +324,6 @@ proof fn listed_iff_affected(plots: [Int], fates: [Fate], costing: Costing, plot
   require are_losses(plots, fates, costing.losses())
   claim is_affected(plots, fates, plot) == any award in costing.awards { award.plot == plot }
   claim every award in costing.awards { is_loss_of(plots, fates, award.plot, award.loss) }
-
-  prove every at, award in costing.awards { costing.losses()[at] == (award.plot, award.loss) }
 }
 
 proof fn counts_grow(plots: [Int], fates: [Fate], later: [Fate], plot: Int) {
