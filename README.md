@@ -1,5 +1,5 @@
 # floodledger
-Works out what raising a reservoir does to the land around it: the level at which each cell joins the water, the exact storage at each level, each plot's flooded area, and the dry land that's newly cut off from access.
+Works out what raising a reservoir does to the land around it: the level at which each cell joins the water, the exact storage at each level, each plot's flooded area, and the dry land that's newly cut off from access. It also prices that land, to compare levels and make offers.
 
 ## Running it
 Build it with `stet build -o tmp/floodledger`. Then:
@@ -75,6 +75,22 @@ Above level 109, water escapes the surveyed grid at 4,1.
 Higher levels only count paths inside the grid.
 ```
 
+`schedule` prices several candidate levels, each measured from the present level, and prints CSV:
+
+```
+$ tmp/floodledger schedule example/heights.txt example/plots.txt example/register.csv \
+    --dam 3,9:7,9 --start 5,8 --present 103 --levels 104,106,110 --cell-area 100 --cut-off-percent 50
+level,plot,newly flooded,newly cut off,remainder,bought out,amount
+104,1,200,100,1300,no,625.00
+104,2,200,100,1400,no,1000.00
+104,4,100,0,1100,no,300.00
+106,1,600,100,900,no,1625.00
+106,2,400,100,1200,no,1800.00
+106,3,300,0,1200,no,375.00
+106,4,200,0,1000,no,600.00
+110,ESCAPES,,,,,
+```
+
 ## Input
 The heights and the plot numbers are two text files of the same shape. Each line is a row of whole numbers, separated by spaces, tabs or commas, with no headings and no empty cells. A cell is named as `ROW,COLUMN`, from `1,1` at the top left.
 
@@ -87,7 +103,7 @@ The heights and the plot numbers are two text files of the same shape. Each line
 | `--access 1,7` | A cell where a road comes in, which can be repeated. Land has access if it can be reached from one over dry cells, through their edges or between dam cells that touch at a corner. Without it, the whole rim of the grid gives access. |
 | `--cell-area 100` | The area of one cell, or 1. With square metres here and heights in metres, volumes are in cubic metres. |
 | `--step 5` | List the storage only at multiples of this, and at the present and proposed levels. |
-| `--no-data 32767` | The whole number that marks an unsurveyed cell, in place of -9999, which is then an ordinary height. All three commands take it. |
+| `--no-data 32767` | The whole number that marks an unsurveyed cell, in place of -9999, which is then an ordinary height. Every command takes it. |
 
 Only `--dam` and `--access` can be repeated. Any other option is refused if it's given twice, even with the same value.
 
@@ -97,12 +113,39 @@ A height of -9999 marks an unsurveyed cell, unless the cell is on the dam. It ne
 
 Water escapes when it covers a cell on the rim of the grid, or one that shares an edge with an unsurveyed cell. Such a level is marked `ESCAPES`, and gets no volume and no plot areas.
 
-It exits with 0 when it's done, 1 if water escapes at the proposed level, 2 if the input is refused, 3 if output was lost, and 141 if its reader closed the pipe. A report on 25 million cells took 13 to 23 seconds, depending on the terrain, and about 1.5 GB.
+It exits with 0 when it's done, 1 if water escapes at the proposed level or at one of `--levels`, 2 if the input is refused, 3 if output was lost, and 141 if its reader closed the pipe. A report on 25 million cells took 13 to 23 seconds, depending on the terrain, and about 1.5 GB.
+
+## Compensation
+`schedule` takes `--dam`, `--start`, `--no-data`, `--present`, `--access` and `--cell-area` as `report` does, and these:
+
+| Option | Meaning |
+|-|-|
+| `--levels 104,106` | The candidate levels, in any order, and none twice. They're listed rising. |
+| `--cut-off-percent 50` | How much of the rate is paid for newly cut off land: a whole number from 0 to 100, or 100. |
+| `--min-remainder 1000` | Buy out an affected plot whose remainder is less than this area, or 0. |
+| `--by owner` | The table. `plot`, the default, has a row for each affected plot. `owner` has one for each of their owners, with what it's made up of. `level` has the totals, and the storage that's added to the present level's. |
+
+The register is CSV in UTF-8, headed `plot,owner,parts,rate`, with a line for each owner of each plot. Names are compared exactly, once spaces around them are dropped. Owners with `parts` of 1 and 2 hold a third and two thirds. `rate` is the price of one unit of area, with at most four decimal places, and is the same on each of a plot's lines. A bad line, or an owner who's listed twice for a plot, is refused by its line's number.
+
+A plot is affected if it has newly flooded or newly cut off land, and then has to be in the register. Newly flooded land is paid at the rate, and newly cut off land at the percentage of it. The remainder is the plot's dry land that keeps access. If the plot is bought out, all three are paid at the full rate. Other land earns nothing.
+
+A plot's amount is rounded once, to the cent, with halves going up. Each owner's share is rounded down, and the leftover cents go one each to those who lost the largest fractions, with ties going to the earlier line. A level that escapes has one row, marked `ESCAPES`, and affects no plot. A refusal gives no output.
+
+Figures beyond these limits are refused:
+
+| Figure | At most |
+|-|-|
+| A plot's amount, or a level's total | 92,233,720,368,547,758.07 |
+| A rate | 922,337,203,685,477.5807 |
+| An owner's parts in a plot | 9,223,372,036,854,775,807 |
+| `--cell-area` and `--min-remainder` | 9,223,372,036.854775807, with 9 decimal places |
+
+A schedule of five levels, on 25 million cells and a million plots, took 20 seconds and about 2 GB.
 
 **Before you pay anyone by these figures,** read the rules in NOTES.md.
 
 ## What's proved, and what's tested
-The proofs begin once the files and options have been read, and end before anything is printed. They count in cells, and hold for every grid and level.
+The proofs begin once the files and options have been read, and end before anything is printed. They count land and water in cells, and hold for every grid and level.
 
 **The inputs**
 - The dam stands on the cells nearest to the lines that you gave, and on no others. It has no gap at any angle: where a line runs between two cells that share an edge, one of them is on the dam.
@@ -124,11 +167,19 @@ The proofs begin once the files and options have been read, and end before anyth
 - Every plot has an account, which counts just its own cells, and its flooded and dry cells add up to its total. The `all` row counts the whole grid in the same way.
 - Each piece is one whole stretch of newly cut off land, joined as a path is, named by its first cell, with each plot's exact share. The pieces add up to each plot's `newly cut off`.
 
+**The schedule**
+- It has each of your levels, lowest first, worked out from your present level, roads, plots, register and terms. One that finishes gives exit code 1 exactly when a level escapes, and a level is left unpriced exactly when it escapes.
+- At any other level, each affected plot is listed once, by number, and no other is. Its newly flooded and newly cut off cells are those of its account in `report`, and its remainder is its cells that keep access. The added storage is the level's volume less the present level's.
+- A plot is bought out exactly when its remainder is below the minimum, and its amount is the exact price, rounded once with halves going up.
+- Each owner's share of a plot is less than a cent from their exact share. The owners' amounts add up to each plot's amount, and to the level's.
+- A plot that's paid at one level is paid at least as much at each higher one that doesn't escape. That isn't so of each owner: see NOTES.md.
+
 **Only tested**
+- In a schedule: who gets the leftover cents, that each share is listed under its owner's name, the order of the owners, the counts and areas in a level's row, and that it's only refused for the reasons above.
 - Reading the files and options, refusing a repeated option, and the wording of refusals.
 - The ties: which of a hollow's equal passes is named, including that it's on the side that the water comes from, the order of hollows that join at one level, and which of equally low cells is named for an escape.
-- That each table is printed, with the right figures in its rows, which levels `--step` lists, multiplying by the cell's area, the warning from `joins`, and all other printing.
+- That each table is printed, with the right figures in its rows, which levels `--step` lists, multiplying areas and volumes by the cell's area, the warning from `joins`, and all other printing.
 
-On generated terrain, with several roads and with gaps in the survey, every row that the three commands print is compared with a slow model. The built program is compared with formulas on two grids of four million cells, one of them with a quarter of a million hollows and as many islands.
+On generated terrain, with several roads and with gaps in the survey, every row that the four commands print is compared with a slow model. The built program is compared with formulas on three grids of four million cells, one of them with a quarter of a million hollows and as many islands, and one with 160,000 plots.
 
 **Checked at run time:** indexes, overflow and the sizes of lists, so a bug there would stop the program. The proofs are about runs that don't stop that way. The flood and the search for joined cells are proved to end.
