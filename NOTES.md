@@ -43,7 +43,7 @@
 - `map` draws the dam's cells as dam, even those that the report counts as cut off.
 - `map` draws a level that escapes, so that the leak can be found, and warns that more land may flood.
 - The register has to be UTF-8, with just the four columns, in order. A line whose fields are all empty, such as `,,,`, is an empty line.
-- Only spaces are dropped around a field of the register, inside its quotes too. A quote in a field that isn't quoted is refused.
+- Spaces are dropped around a field of the register, inside its quotes too. A tab is part of the field, unless it's outside its quotes. A quote in a field that isn't quoted is refused.
 - The register's lines are numbered as in a text editor, counting empty lines and line ends inside quotes. An entry that spans lines is named by its first, and only the first bad entry is named.
 - A rate can't have an exponent, or a fifth decimal place even if that's 0. Rates are compared by value, so 0.5 and 0.50 are the same.
 - Every line of the register is checked, even for a plot that's unaffected or outside the grid.
