@@ -5,7 +5,14 @@ import ./register { Holding, Rate, Share }
 pub type Money = Decimal(2)
 pub type Percent = Int where 0 <= it <= 100
 pub type MinRemainder = Area where it >= 0, "must be 0 or more"
-pub data Terms { cell_area: CellArea, cut_off_percent: Percent, min_remainder: MinRemainder }
+pub type Allowance = Money where it >= 0
+
+pub data Terms {
+  cell_area: CellArea,
+  cut_off_percent: Percent,
+  min_remainder: MinRemainder,
+  fencing: Allowance,
+}
 
 // Numbers of a plot's cells. The remainder is its dry land that keeps access.
 pub data Loss { newly_flooded: Size, newly_cut_off: Size, remainder: Size }
@@ -38,10 +45,16 @@ spec fn paid_land(loss: Loss, terms: Terms) -> Int {
   }
 }
 
-// The rule itself: the exact price, rounded once to the cent, with halves going up.
-pub spec fn cents_due(loss: Loss, rate: Rate, terms: Terms) -> Int {
+// The land's exact price, rounded once to the cent, with halves going up.
+spec fn land_cents(loss: Loss, rate: Rate, terms: Terms) -> Int {
   exact = paid_land(loss, terms) * (terms.cell_area.units * rate.units)
   (exact + 5_000_000_000_000) / 10_000_000_000_000
+}
+
+// The rule itself: the land's price, and one allowance unless the plot is bought out.
+pub spec fn cents_due(loss: Loss, rate: Rate, terms: Terms) -> Int {
+  land_cents(loss, rate, terms)
+    + if keeps_too_little(loss, terms) { 0 } else { terms.fencing.units }
 }
 
 // Each owner is paid to within a cent of their exact share, and no cent is lost or added.
@@ -95,7 +108,8 @@ fn price(loss: Loss, rate: Rate, terms: Terms) -> Money? {
   cell_price = i128(terms.cell_area.units) * rate.units
   exact = try percent_of_a_cell.checked_mul(cell_price)
   cents = exact.div_round(units_per_cent, :half_up) else never
-  Money.units(try Int.of(cents))
+  land_price = Money.units(try Int.of(cents))
+  if is_bought_out(loss, terms) { land_price } else { land_price.checked_add(terms.fencing) }
 }
 
 fn divide(amount: Money, shares: [Share]) -> List<Payment> {

@@ -1,6 +1,6 @@
 import ./register { Parts }
 
-const plain_terms = Terms { cell_area: 1, cut_off_percent: 100, min_remainder: 0 }
+const plain_terms = Terms { cell_area: 1, cut_off_percent: 100, min_remainder: 0, fencing: 0 }
 
 fn flooded(cells: Size) -> Loss {
   Loss { newly_flooded: cells, newly_cut_off: 0, remainder: 0 }
@@ -8,7 +8,7 @@ fn flooded(cells: Size) -> Loss {
 
 test "cut off land is paid in part, until the remainder is below the minimum" {
   loss = Loss { newly_flooded: 6, newly_cut_off: 1, remainder: 9 }
-  terms = Terms { cell_area: 100, cut_off_percent: 50, min_remainder: 900 }
+  terms = Terms { cell_area: 100, cut_off_percent: 50, min_remainder: 900, fencing: 0 }
   expect price(loss, 2.5, terms) == 1625
   expect price(loss, 2.5, Terms { ..terms, cut_off_percent: 0 }) == 1500
   expect price(loss, 2.5, Terms { ..terms, min_remainder: 900.000000001 }) == 4000
@@ -36,6 +36,13 @@ test "an amount is exact up to the limit, and there's none beyond it" {
   expect price(flooded(Size.largest()), 0, huge_cells) == 0
 }
 
+test "the allowance counts toward the limit, unless the plot is bought out" {
+  terms = Terms { ..plain_terms, fencing: 92233720368547757.07 }
+  expect price(flooded(1), 1, terms) == 92233720368547758.07
+  expect price(flooded(1), 1.01, terms) is none
+  expect price(flooded(1), 1.01, Terms { ..terms, min_remainder: 1 }) == 1.01
+}
+
 fn cents_for(cents: Int, parts: [Parts]) -> List<Int> {
   shares = parts.map(each => Share { owner: "Ames", parts: each })
   divide(Money.units(cents), shares).map(payment => payment.amount.units)
@@ -49,7 +56,7 @@ test "leftover cents go to the largest fractions, and then to the earlier lines"
   expect cents_for(0, [1, 2]) == [0, 0]
 }
 
-// This is the open question in NOTES.md.
+// NOTES.md records that this is accepted.
 test "an owner can lose a leftover cent when the plot's amount rises" {
   expect cents_for(3, [1, 3, 3]) == [1, 1, 1]
   expect cents_for(4, [1, 3, 3]) == [0, 2, 2]

@@ -1,5 +1,7 @@
 // Checks what the user gave against the grid of heights, and words what's wrong with it.
+import ./compensation { Allowance, Money }
 import ./dam
+import ./figures
 import ./flood { Flood }
 import ./grid { Cell, Position, Shape }
 import ./grid_file { Grid }
@@ -128,6 +130,22 @@ pub fn raising(
   // Water that's level with the start covers nothing, so that stands for a dry valley.
   present_level = present else start_height
   Raising { present: present_level, proposed, entrances: entrances(flood, present_level, access) }
+}
+
+// The allowance as it's written on the command line, which is stricter than Money's own form.
+pub data Fencing { allowance: Allowance }
+
+pub Fencing is Shown {
+  fn text(self) -> Text { "{@allowance}" }
+}
+
+pub Fencing is FromText {
+  misfit =
+    "must be 0 or more, with at most two decimal places, and no larger than 92233720368547758.07"
+
+  fn read(text: Str) -> Fencing? {
+    Fencing { allowance: try Allowance.of(try figures.parse<Money>(text)) }
+  }
 }
 
 // The candidates for a schedule, in the order given.

@@ -8,7 +8,7 @@ import ./dam
 import ./flood { Flood }
 import ./grid { Position }
 import ./grid_file { Grid }
-import ./inputs { Refusal }
+import ./inputs { Fencing, Refusal }
 import ./land { Fate }
 import ./land_report
 import ./maps
@@ -56,6 +56,7 @@ data Schedule {
   cell_area: CellArea = 1,  // the area of one cell, such as 6.25
   cut_off_percent: Percent = 100,  // how much of the rate is paid for newly cut off land
   min_remainder: MinRemainder = 0,  // buy out an affected plot that keeps less land than this
+  fencing: Fencing = Fencing { allowance: 0 },  // paid for each affected plot that isn't bought out
   by: schedule_report.Table = :plot,  // what each row is for
 }
 
@@ -67,6 +68,7 @@ Schedule is cli.Cli {
   access as "--access CELL",
   cell_area as "--cell-area AREA",
   min_remainder as "--min-remainder AREA",
+  fencing as "--fencing AMOUNT",
   by as "--by"
 }
 
@@ -259,6 +261,7 @@ spec fn is_schedule_of(
     cell_area: asked.cell_area,
     cut_off_percent: asked.cut_off_percent,
     min_remainder: asked.min_remainder,
+    fencing: asked.fencing.allowance,
   }
 
   any inputs.raisings(_, _, _, _) returned raisings {
@@ -303,6 +306,7 @@ fn run_schedule(
     cell_area: asked.cell_area,
     cut_off_percent: asked.cut_off_percent,
     min_remainder: asked.min_remainder,
+    fencing: asked.fencing.allowance,
   }
 
   candidates = schedule.candidates(flood, plots, raisings, holdings, terms) catch problem {

@@ -1,5 +1,6 @@
 // Reads the register: who owns each plot, in what parts, and at what rate its land is paid.
 import csv
+import ./figures
 
 pub type SignedRate = Decimal(4)
 pub type Rate = SignedRate where it >= 0
@@ -97,9 +98,4 @@ fn parse_entry(line: Int, fields: [Text]) -> (Int, Share, Rate) {
 
 fn parse_parts(text: Str) -> Parts? { Parts.of(try text.to_int()) }
 
-// A spreadsheet drops digits when it writes an exponent, so such a rate may not be the one meant.
-fn parse_rate(text: Str) -> Rate? {
-  places = text.cut('.').1 else ""
-  if places.size > 4 or text.lower_ascii().has('e') { return none }
-  Rate.of(try SignedRate.read(text))
-}
+fn parse_rate(text: Str) -> Rate? { Rate.of(try figures.parse<SignedRate>(text)) }
