@@ -820,6 +820,43 @@ test "allowances that make a level's total too large are refused" with scenarios
   })
 }
 
+fn refused_for_fall(plot: Int, below: (Int, Str), above: (Int, Str)) -> CommandResult {
+  refused(
+    "a higher level can't lower a plot's amount, but with --fencing, plot {plot} would get "
+      + "{below.1} at level {below.0}, and only {above.1} when it's bought out at level {above.0}"
+  )
+}
+
+test "a buyout may equal a lower level's amount, but can't be a cent less" with scenarios {
+  options = "--levels 110,106,103,104 {example_terms} --min-remainder 1000"
+  with_example(() => {
+    tied = schedule_with("{options} --fencing 3375")
+    expect tied.stdout.contains("\n104,1,200,100,1300,no,4000.00\n")
+    expect tied.stdout.contains("\n106,1,600,100,900,yes,4000.00\n")
+    for by in ["plot", "owner", "level"] {
+      expect schedule_with("{options} --fencing 3375.01 --by {by}")
+        == refused_for_fall(1, (104, "4000.01"), (106, "4000.00"))
+    }
+  })
+}
+
+test "any allowance is more than the buyout of land that earns nothing" with scenarios {
+  with_example(() => {
+    write_register("1,Ames,1,0\n2,Brook Farm,1,4\n3,Ames,1,1.25\n4,Cole,1,3\n")
+    expect schedule_with("--levels 104,106 {example_terms} --min-remainder 1000 --fencing 0.01")
+      == refused_for_fall(1, (104, "0.01"), (106, "0.00"))
+  })
+}
+
+// This is part of the open question in NOTES.md.
+test "a buyout isn't compared with a level that wasn't asked for" with scenarios {
+  (level, row) = each((104, "1,200,100,1300,no,4125.00"), (106, "1,600,100,900,yes,4000.00"))
+  with_example(() => {
+    run = schedule_with("--levels {level} {example_terms} --min-remainder 1000 --fencing 3500")
+    expect run.exit_code == 0 and run.stdout.lines()[1] == "{level},{row}"
+  })
+}
+
 fn write_grid(name: Str, values: [Int], columns: Size) {
   write_file(
     name,

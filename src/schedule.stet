@@ -88,7 +88,13 @@ fn add_items(edit by_owner: Map<Text, Offer>, award: Award) {
   }
 }
 
-pub type Problem = unregistered(plots: List<Int>) | too_large(level: Int)
+// A plot's amount at one level.
+pub data Quote { level: Int, amount: Money }
+
+// A plot whose buyout comes to less than its land and allowance did at a lower level.
+pub data Fall { plot: Int, below: Quote, above: Quote }
+
+pub type Problem = unregistered(plots: List<Int>) | too_large(level: Int) | falls(Fall)
 
 pub Problem is Shown {
   fn text(self) -> Text {
@@ -98,6 +104,10 @@ pub Problem is Shown {
       :too_large(level) =>
         "the amounts at level {level} come to more than {Money.units(Int.max_value())}, "
           + "which is too large to keep exact"
+      :falls(Fall { plot, below, above }) =>
+        "a higher level can't lower a plot's amount, but with --fencing, plot {plot} would get "
+          + "{below.amount} at level {below.level}, and only {above.amount} "
+          + "when it's bought out at level {above.level}"
     }
   }
 }
@@ -156,6 +166,7 @@ pub spec fn is_candidate_of(
     }
 }
 
+// The raisings have to be lowest first.
 pub fn candidates(
   flood: Flood,
   plots: [Int],
@@ -185,7 +196,26 @@ pub fn candidates(
     found.push(Candidate { level, costing })
   }
 
+  // Only the loss of an allowance can lower an amount.
+  if terms.fencing > 0 and first_fall(found) is some(fall) { fail Problem.falls(fall) }
   found
+}
+
+fn first_fall(rising: [Candidate]) -> Fall? {
+  var latest = Map<Int, Quote>()
+  for candidate in rising {
+    costing = candidate.costing else continue
+    for award in costing.awards {
+      above = Quote { level: candidate.level, amount: award.amount }
+      if latest.get(award.plot) is some(below) and above.amount < below.amount {
+        return Fall { plot: award.plot, below, above }
+      }
+
+      latest[award.plot] = above
+    }
+  }
+
+  none
 }
 
 // Returns none if water escapes.
