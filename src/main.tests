@@ -965,17 +965,24 @@ fn prepare_schedule(study: Study, pricing: Pricing) -> Text {
   "schedule heights plots register {site_options(site)}{present_options(study)}"
     + " --levels {pricing.levels.map(level => "{level}").join(",")} --cell-area {study.cell_area}"
     + " --cut-off-percent {pricing.percent} --min-remainder {pricing.min_remainder}"
+    + if pricing.fencing_cents > 0 { " --fencing {model.money(pricing.fencing_cents)}" } else { "" }
 }
 
 test "each table of a schedule is the model's" (seed: u32) with scenarios {
   study = random_study(seed, has_gaps: each(false, true))
   if not study.site.is_dam.has(true) { return }
-  pricing = random_pricing(seed, study)
+  pricing = random_pricing(seed, study, has_fencing: each(false, true))
   escapes = pricing.levels.any(level => model.stored(study.site, level) is none)
+  has_fall = model.has_fall(study, pricing)
   with_tool(() => {
     command = prepare_schedule(study, pricing)
     for by in ["plot", "owner", "level"] {
       run = run_command("{command} --by {by}")
+      if has_fall {
+        expect run.exit_code == 2 and run.stdout == "" and run.stderr.contains("can't lower")
+        continue
+      }
+
       expect run.exit_code == if escapes { 1 } else { 0 }
       expect run.stdout.lines()[1..].map(line => Text(line))
         == pricing.levels.sorted().flat_map(level => {
@@ -995,9 +1002,12 @@ test "a schedule adds up, agrees with the report, and never falls as the level r
     with scenarios {
   study = random_study(seed, has_gaps: each(false, true))
   if not study.site.is_dam.has(true) { return }
-  pricing = random_pricing(seed, study)
+  pricing = random_pricing(seed, study, has_fencing: each(false, true))
   with_tool(() => {
     command = prepare_schedule(study, pricing)
+
+    // The test above checks exactly which schedules are refused.
+    if pricing.fencing_cents > 0 and run_command(command).stderr.contains("can't lower") { return }
     tables =
       ["plot", "owner", "level"].map(by => csv.rows(run_command("{command} --by {by}").stdout, ','))
     var paid_below = Map<Text, Int>()
@@ -1048,6 +1058,21 @@ test "generated schedules often pay for cut off land, both in a buyout and not" 
   }
 
   expect bought >= 15 and kept >= 15
+}
+
+test "generated schedules often buy out a fenced plot, both for less and not" {
+  var falling = 0, rising = 0
+  for seed in 0..200 {
+    study = random_study(u32(seed))
+    pricing = random_pricing(u32(seed), study, has_fencing: true)
+    held = pricing.levels.filter(level => model.stored(study.site, level) is not none)
+    bills = held.flat_map(level => model.bills(Study { ..study, proposed: level }, pricing))
+    fenced = bills.filter(bill => not bill.is_bought).map(bill => bill.plot)
+    if not bills.any(bill => bill.is_bought and fenced.has(bill.plot)) { continue }
+    if model.has_fall(study, pricing) { falling += 1 } else { rising += 1 }
+  }
+
+  expect falling >= 10 and rising >= 10
 }
 
 test "generated studies often have a second road that matters, and each kind of cut off land" {

@@ -320,7 +320,23 @@ pub fn bills(study: Study, pricing: Pricing) -> List<Bill> {
       flooded * rate * 100 + cut_off * rate * pricing.percent
     }
 
-    Bill { plot, flooded, cut_off, remainder, is_bought, cents: (millionths + 5000) / 10_000 }
+    fence = if is_bought { 0 } else { pricing.fencing_cents }
+    cents = (millionths + 5000) / 10_000 + fence
+    Bill { plot, flooded, cut_off, remainder, is_bought, cents }
+  })
+}
+
+// Whether any plot would be paid less at one of the levels than at any lower one.
+pub fn has_fall(study: Study, pricing: Pricing) -> Bool {
+  held = pricing.levels.filter(level => stored(study.site, level) is not none)
+  owed = held.flat_map(level => {
+    bills(Study { ..study, proposed: level }, pricing).map(bill => (level, bill))
+  })
+
+  owed.any(((low, first)) => {
+    owed.any(
+      ((high, second)) => low < high and first.plot == second.plot and second.cents < first.cents
+    )
   })
 }
 
@@ -336,7 +352,7 @@ fn share_of(bill: Bill, pricing: Pricing, owner: Str) -> Int? {
   floors[line] + Int(ahead < bill.cents - floors.sum())
 }
 
-fn money(cents: Int) -> Text { "{cents / 100}.{(cents % 100).zero_pad(2)}" }
+pub fn money(cents: Int) -> Text { "{cents / 100}.{(cents % 100).zero_pad(2)}" }
 
 fn owner_rows(owed: [Bill], pricing: Pricing) -> List<Text> {
   names = Set.of(pricing.entries.map(entry => entry.owner)).keys()

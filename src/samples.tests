@@ -109,10 +109,16 @@ pub fn random_study(seed: u32, has_gaps: Bool = false) -> Study {
 pub data Entry { plot: Int, owner: Text, parts: Int, rate: Int }
 
 // What a user gives `schedule`, beside a study.
-pub data Pricing { levels: List<Int>, entries: List<Entry>, percent: Int, min_remainder: Int }
+pub data Pricing {
+  levels: List<Int>,
+  entries: List<Entry>,
+  percent: Int,
+  min_remainder: Int,
+  fencing_cents: Int,
+}
 
 // The levels and the register's lines are in any order. Small rates and parts make ties common.
-pub fn random_pricing(seed: u32, study: Study) -> Pricing {
+pub fn random_pricing(seed: u32, study: Study, has_fencing: Bool = false) -> Pricing {
   var rng = random.new(seed ^ 2)
   lowest = study.present else (study.site.heights[study.site.start] + 1)
   var levels = List.filled_by(6, step => lowest + step), entries = List<Entry>()
@@ -132,5 +138,6 @@ pub fn random_pricing(seed: u32, study: Study) -> Pricing {
     entries,
     percent: [0, 50, 100, rng.below(101)][rng.below(4)],
     min_remainder: rng.below(12) * study.cell_area + rng.below(2),
+    fencing_cents: if has_fencing { 1 + rng.below([3, 100, 5000][rng.below(3)]) } else { 0 },
   }
 }
