@@ -74,6 +74,14 @@ pub spec fn Award.follows(self, holding: Holding, terms: Terms) -> Bool {
     and is_division(@amount, holding.shares, @payments)
 }
 
+// `base` is the same plot's award without an allowance.
+pub spec fn Award.only_adds(self, allowance: Money, base: Award) -> Bool {
+  @loss == base.loss
+    and @is_bought_out == base.is_bought_out
+    and @payments.sum(payment => payment.amount.units)
+      == base.amount.units + if @is_bought_out { 0 } else { allowance.units }
+}
+
 // Returns none if the amount is too large for Money.
 pub fn award(plot: Int, loss: Loss, holding: Holding, terms: Terms) -> Award? {
   claim (result is none) == (cents_due(loss, holding.rate, terms) > Int.max_value())
@@ -132,7 +140,14 @@ pub spec fn Loss.grows_into(self, later: Loss) -> Bool {
 
 pub proof fn greater_loss_earns_no_less(loss: Loss, later: Loss, rate: Rate, terms: Terms) {
   require loss.grows_into(later)
-  claim cents_due(loss, rate, terms) <= cents_due(later, rate, terms)
+
+  // All that a plot can lose is its allowance, and only as it's bought out.
+  claim cents_due(loss, rate, terms) - cents_due(later, rate, terms)
+    <= if keeps_too_little(later, terms) and not keeps_too_little(loss, terms) {
+      terms.fencing.units
+    } else {
+      0
+    }
 
   // A plot that's bought out stays so.
   prove if keeps_too_little(loss, terms) { keeps_too_little(later, terms) }

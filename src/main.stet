@@ -318,16 +318,18 @@ fn run_schedule(
       if below.level <= above.level { below.pays_at_most(above) }
     }
   } by {
-    schedule.higher_level_pays_no_less(
-      flood.site,
-      plots,
-      raisings[i],
-      raisings[j],
-      holdings,
-      terms,
-      below,
-      above,
-    )
+    if i < j {
+      schedule.higher_level_pays_no_less(
+        flood.site,
+        plots,
+        raisings[i],
+        raisings[j],
+        holdings,
+        terms,
+        below,
+        above,
+      )
+    }
   }
 
   schedule_report.write(candidates, asked.by, asked.cell_area, add)

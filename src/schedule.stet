@@ -166,7 +166,6 @@ pub spec fn is_candidate_of(
     }
 }
 
-// The raisings have to be lowest first.
 pub fn candidates(
   flood: Flood,
   plots: [Int],
@@ -174,11 +173,15 @@ pub fn candidates(
   register: Register,
   terms: Terms,
 ) -> List<Candidate> {
+  proved require every i in 1..raisings.size { raisings[i - 1].proposed < raisings[i].proposed }
   claim if succeeds {
     result.size == raisings.size and every at, candidate in result {
       is_candidate_of(flood.site, plots, raisings[at], register, terms, candidate)
     }
   }
+
+  claim if succeeds and terms.fencing > 0 { has_no_fall(result) }
+  claim if terms.fencing == 0 { first_fall never called }
 
   curve = Curve(flood)
   impacts = raisings.map(raising => impact_of(flood, curve, plots, raising))
@@ -201,11 +204,53 @@ pub fn candidates(
   found
 }
 
+// No plot that's in both lists gets less in the second.
+spec fn none_is_less(below: [Award], above: [Award]) -> Bool {
+  every award in below {
+    every later in above {
+      if later.plot == award.plot { later.amount >= award.amount }
+    }
+  }
+}
+
+pub spec fn Candidate.has_no_fall_to(self, higher: Candidate) -> Bool {
+  if @costing is some(below) and higher.costing is some(above) {
+    none_is_less(below.awards, above.awards)
+  }
+}
+
+pub spec fn has_no_fall(rising: [Candidate]) -> Bool {
+  every j in 0..rising.size {
+    every i in 0..j { rising[i].has_no_fall_to(rising[j]) }
+  }
+}
+
+// Each award's plot has a quote for at least as much.
+spec fn are_covered(awards: [Award], quotes: Map<Int, Quote>) -> Bool {
+  every award in awards {
+    quotes.get(award.plot) is some(quote) and quote.amount >= award.amount
+  }
+}
+
 fn first_fall(rising: [Candidate]) -> Fall? {
+  claim if result is none { has_no_fall(rising) }
+
   var latest = Map<Int, Quote>()
-  for candidate in rising {
+  for at, candidate in rising {
+    invariant has_no_fall(rising[..at])
+    invariant every i in 0..at {
+      if rising[i].costing is some(lower) { are_covered(lower.awards, latest) }
+    }
+
     costing = candidate.costing else continue
-    for award in costing.awards {
+    for done, award in costing.awards {
+      invariant are_covered(costing.awards[..done], latest)
+      invariant every i in 0..at {
+        if rising[i].costing is some(lower) {
+          are_covered(lower.awards, latest) and none_is_less(lower.awards, costing.awards[..done])
+        }
+      }
+
       above = Quote { level: candidate.level, amount: award.amount }
       if latest.get(award.plot) is some(below) and above.amount < below.amount {
         return Fall { plot: award.plot, below, above }
@@ -323,6 +368,7 @@ pub proof fn higher_level_pays_no_less(
   require plots.size == site.heights.size and lower.is_up_to(higher)
   require is_candidate_of(site, plots, lower, register, terms, below)
   require is_candidate_of(site, plots, higher, register, terms, above)
+  require terms.fencing == 0 or below.has_no_fall_to(above)
   claim below.pays_at_most(above)
 
   fates = land.all_fates(site, lower)
@@ -346,6 +392,54 @@ pub proof fn higher_level_pays_no_less(
           terms,
         )
       }
+    }
+  }
+}
+
+// With an allowance, the same plots lose the same land and are bought out alike. Between them, a
+// plot's owners get just one allowance more, or nothing more if it's bought out.
+pub proof fn allowance_is_paid_once(
+  site: Site,
+  plots: [Int],
+  raising: Raising,
+  register: Register,
+  terms: Terms,
+  plain: Candidate,
+  fenced: Candidate,
+) {
+  require is_candidate_of(site, plots, raising, register, Terms { ..terms, fencing: 0 }, plain)
+  require is_candidate_of(site, plots, raising, register, terms, fenced)
+  claim (plain.costing is none) == (fenced.costing is none)
+  claim if plain.costing is some(bare) and fenced.costing is some(full) {
+    (every plot: Int {
+      (any award in bare.awards { award.plot == plot })
+        == any award in full.awards { award.plot == plot }
+    })
+      and every base in bare.awards {
+        every award in full.awards {
+          if award.plot == base.plot { award.only_adds(terms.fencing, base) }
+        }
+      }
+  }
+
+  if plain.costing is some(bare) and fenced.costing is some(full) {
+    fates = land.all_fates(site, raising)
+    prove every plot: Int {
+      (any award in bare.awards { award.plot == plot })
+        == any award in full.awards { award.plot == plot }
+    } by {
+      listed_iff_affected(plots, fates, bare, plot)
+      listed_iff_affected(plots, fates, full, plot)
+    }
+
+    prove every base in bare.awards {
+      every award in full.awards {
+        if award.plot == base.plot { award.only_adds(terms.fencing, base) }
+      }
+    } by {
+      listed_iff_affected(plots, fates, bare, base.plot)
+      listed_iff_affected(plots, fates, full, base.plot)
+      prove award.loss == base.loss
     }
   }
 }
