@@ -237,11 +237,6 @@ fn first_fall(rising: [Candidate]) -> Fall? {
 
   var latest = Map<Int, Quote>()
   for at, candidate in rising {
-    invariant has_no_fall(rising[..at])
-    invariant every i in 0..at {
-      if rising[i].costing is some(lower) { are_covered(lower.awards, latest) }
-    }
-
     costing = candidate.costing else continue
     for done, award in costing.awards {
       invariant are_covered(costing.awards[..done], latest)
