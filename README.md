@@ -123,19 +123,24 @@ It exits with 0 when it's done, 1 if water escapes at the proposed level or at o
 | `--levels 104,106` | The candidate levels, in any order, and none twice. They're listed rising. |
 | `--cut-off-percent 50` | How much of the rate is paid for newly cut off land: a whole number from 0 to 100, or 100. |
 | `--min-remainder 1000` | Buy out an affected plot whose remainder is less than this area, or 0. |
+| `--fencing 99.50` | The fencing allowance: a sum of 0 or more, with at most two decimal places. Without it, there's none. |
 | `--by owner` | The table. `plot`, the default, has a row for each affected plot. `owner` has one for each of their owners, with what it's made up of. `level` has the totals, and the storage that's added to the present level's. |
 
 The register is CSV in UTF-8, headed `plot,owner,parts,rate`, with a line for each owner of each plot. Names are compared exactly, once spaces around them are dropped. Owners with `parts` of 1 and 2 hold a third and two thirds. `rate` is the price of one unit of area, with at most four decimal places, and is the same on each of a plot's lines. A bad line, or an owner who's listed twice for a plot, is refused by its line's number.
 
 A plot is affected if it has newly flooded or newly cut off land, and then has to be in the register. Newly flooded land is paid at the rate, and newly cut off land at the percentage of it. The remainder is the plot's dry land that keeps access. If the plot is bought out, all three are paid at the full rate. Other land earns nothing.
 
-A plot's amount is rounded once, to the cent, with halves going up. Each owner's share is rounded down, and the leftover cents go one each to those who lost the largest fractions, with ties going to the earlier line. A level that escapes has one row, marked `ESCAPES`, and affects no plot. A refusal gives no output.
+The fencing allowance is added once to each affected plot that isn't bought out, even if its land earns 0.00. Nothing scales it, and it's part of the plot's amount in all three tables.
+
+A buyout can therefore come to less than the plot's land and allowance at a lower level. Since a higher level must never lower a plot's amount, **a schedule is refused if that happens between two of its levels,** and the first such plot is named. It can only happen where the allowance is more than `--min-remainder` times the plot's rate. See the open question in NOTES.md.
+
+A plot's amount is rounded once, to the cent, with halves going up. Its owners share the land's price and the allowance as one sum. Each owner's share is rounded down, and the leftover cents go one each to those who lost the largest fractions, with ties going to the earlier line. A level that escapes has one row, marked `ESCAPES`, and affects no plot. A refusal gives no output.
 
 Figures beyond these limits are refused:
 
 | Figure | At most |
 |-|-|
-| A plot's amount, or a level's total | 92,233,720,368,547,758.07 |
+| `--fencing`, or a plot's amount or a level's total, with their allowances | 92,233,720,368,547,758.07 |
 | A rate | 922,337,203,685,477.5807 |
 | An owner's parts in a plot | 9,223,372,036,854,775,807 |
 | `--cell-area` and `--min-remainder` | 9,223,372,036.854775807, with 9 decimal places |
@@ -170,12 +175,13 @@ The proofs begin once the files and options have been read, and end before anyth
 **The schedule**
 - It has each of your levels, lowest first, worked out from your present level, roads, plots, register and terms. One that finishes gives exit code 1 exactly when a level escapes, and a level is left unpriced exactly when it escapes.
 - At any other level, each affected plot is listed once, by number, and no other is. Its newly flooded and newly cut off cells are those of its account in `report`, and its remainder is its cells that keep access. The added storage is the level's volume less the present level's.
-- A plot is bought out exactly when its remainder is below the minimum, and its amount is the exact price, rounded once with halves going up.
+- A plot is bought out exactly when its remainder is below the minimum, and its amount is the land's exact price, rounded once with halves going up, plus the fencing allowance if it isn't bought out.
+- The allowance changes no plot's areas, nor which plots are affected or bought out. Between them, a plot's owners get exactly one allowance more than without it, or nothing more if it's bought out.
 - Each owner's share of a plot is less than a cent from their exact share. The owners' amounts add up to each plot's amount, and to the level's.
-- A plot that's paid at one level is paid at least as much at each higher one that doesn't escape. That isn't so of each owner: see NOTES.md.
+- A plot that's paid at one level of a schedule is paid at least as much at each higher one that doesn't escape. With no allowance, that follows from the prices, and holds between runs too. With one, it's checked on every run, and the check is proved to miss no fall among that run's levels. A joint owner's share can still fall by a cent.
 
 **Only tested**
-- In a schedule: who gets the leftover cents, that each share is listed under its owner's name, the order of the owners, the counts and areas in a level's row, and that it's only refused for the reasons above.
+- In a schedule: who gets the leftover cents, that each share is listed under its owner's name, the order of the owners, the counts and areas in a level's row, and that it's only refused for the reasons above, including that a fall that's named is real.
 - Reading the files and options, refusing a repeated option, and the wording of refusals.
 - The ties: which of a hollow's equal passes is named, including that it's on the side that the water comes from, the order of hollows that join at one level, and which of equally low cells is named for an escape.
 - That each table is printed, with the right figures in its rows, which levels `--step` lists, multiplying areas and volumes by the cell's area, the warning from `joins`, and all other printing.
