@@ -150,39 +150,40 @@ A schedule of five levels, on 25 million cells and a million plots, took 20 seco
 **Before you pay anyone by these figures,** read the rules in NOTES.md.
 
 ## What's proved, and what's tested
-The proofs begin once the files and options have been read, and end before anything is printed. They count land and water in cells, and hold for every grid and level.
+The proofs begin once the files and options have been read, and end before anything is printed. They count land and water in cells, and hold for every grid and level. They're about the answers that a command gives. That it gives one for good input is only tested.
 
 **The inputs**
 - The dam stands on the cells nearest to the lines that you gave, and on no others. It has no gap at any angle: where a line runs between two cells that share an edge, one of them is on the dam.
-- Each command floods your heights, with your dam, starting cell and mark for unsurveyed cells. `report` and `map` both decide what happens to the land from your levels and from every `--access` cell, or else from the whole rim. That's what the map is given, and the tables of land are given it with your plots and cell area.
-- The check of a dam, start, level, road or grid of plots refuses it exactly when it doesn't fit the site, by the rules in NOTES.md.
+- Each command floods your heights, with your dam, starting cell and mark for unsurveyed cells. `report` and `map` use your levels and every `--access` cell, or the whole rim if you give none. `report` also uses your plots and cell area.
+- A dam, start, level, road or grid of plots fails its check exactly when it doesn't fit the site, by the rules in NOTES.md.
 
 **The water**
 - A cell floods exactly when a path leads to it from the start, through cell edges, over surveyed ground below the level and off the dam.
 - A level escapes exactly when it floods a cell that's on the rim or shares an edge with an unsurveyed cell. Otherwise its area is the number of flooded cells, and its volume is the sum of their depths.
-- The number that marks unsurveyed cells never enters a volume: where one is given, no unsurveyed cell is under the water or beside it.
-- The cell that's named for an escape is on the rim or beside an unsurveyed cell, and is as low as any such cell that floods first.
+- The number that marks unsurveyed cells never enters a volume: at a level that has a volume, no unsurveyed cell is under the water or beside it.
+- The cell that's named for an escape is on the rim or beside an unsurveyed cell, and no such cell floods before it. Of those that flood with it, none is lower.
 - A `report` or `map` that finishes gives exit code 1 exactly when the proposed level escapes, and the tables of land are then left out.
 - Raising the water never dries a cell or lowers the volume.
 - Every hollow that joins below the proposed level, and no later than water starts to escape, is listed once, in order of level, and nothing else is. All of it is dry at its listed level and flooded just above. Its bottom is its lowest cell, and its area and volume are exact, or withheld if water escapes as it joins. Its pass is a cell beside it, at that height, which floods with it.
 
 **The land**
 - A cell is newly cut off exactly when it stays dry, had a dry path from a point of access, and no longer has one. Raising the water never gives land access.
-- A path goes through cell edges, and through a corner only between two dam cells. Land with a dry path from a point of access is never called cut off, and a dam cell has access if one that it touches does.
+- A path goes through cell edges, and through a corner only between two dam cells. Land with a dry path from a point of access is never called cut off, and a dam cell has access if it touches another dam cell that does.
 - Every plot has an account, which counts just its own cells, and its flooded and dry cells add up to its total. The `all` row counts the whole grid in the same way.
 - Each piece is one whole stretch of newly cut off land, joined as a path is, named by its first cell, with each plot's exact share. The pieces add up to each plot's `newly cut off`.
 
 **The schedule**
 - It has each of your levels, lowest first, worked out from your present level, roads, plots, register and terms. One that finishes gives exit code 1 exactly when a level escapes, and a level is left unpriced exactly when it escapes.
-- At any other level, each affected plot is listed once, by number, and no other is. Its newly flooded and newly cut off cells are those of its account in `report`, and its remainder is its cells that keep access. The added storage is the level's volume less the present level's.
-- A plot is bought out exactly when its remainder is below the minimum, and its amount is the land's exact price, rounded once with halves going up, plus the fencing allowance if it isn't bought out.
+- At any other level, each affected plot is listed once, by number, and no other is. Its newly flooded and newly cut off cells are those of its account in `report`, and its remainder is its dry cells that keep access, including any under the dam. The added storage is the level's volume less the present level's.
+- An affected plot is bought out exactly when its remainder is below the minimum. Its amount is the land's exact price, rounded once with halves going up, plus the fencing allowance if it isn't bought out.
 - The allowance changes no plot's areas, nor which plots are affected or bought out. Between them, a plot's owners get exactly one allowance more than without it, or nothing more if it's bought out.
-- Each owner's share of a plot is less than a cent from their exact share. The owners' amounts add up to each plot's amount, and to the level's.
-- A plot that's paid at one level of a schedule is paid at least as much at each higher one that doesn't escape. With no allowance, that follows from the prices, and holds between runs too. With one, it's checked on every run, and the check is proved to miss no fall among that run's levels. A joint owner's share can still fall by a cent.
+- A plot's amount is divided so that each owner's share is less than a cent from their exact share. The table by owner adds up to each plot's amount, and to the level's. That it gives each owner their own share is only tested.
+- A plot that's paid at one level of a schedule is paid at least as much at each higher one that doesn't escape. With no fencing allowance, that also holds between runs that differ only in `--levels`. With one, it's checked on every run, and a schedule that breaks it is always refused, but **a separate run at a higher level can pay less.** Either way, a joint owner's share of a plot can fall by a cent.
 
 **Only tested**
-- In a schedule: who gets the leftover cents, that each share is listed under its owner's name, the order of the owners, the counts and areas in a level's row, and that it's only refused for the reasons above, including that a fall that's named is real.
-- Reading the files and options, refusing a repeated option, and the wording of refusals.
+- In a schedule: who gets the leftover cents, the order of the owners, and the counts and areas in a level's row.
+- That a schedule is only refused for the reasons above, and that a plot whose amount is said to fall really would get less.
+- Reading the files and options, refusing a repeated option, the wording of refusals, that a refusal gives no output, and exit codes other than 0 and 1.
 - The ties: which of a hollow's equal passes is named, including that it's on the side that the water comes from, the order of hollows that join at one level, and which of equally low cells is named for an escape.
 - That each table is printed, with the right figures in its rows, which levels `--step` lists, multiplying areas and volumes by the cell's area, the warning from `joins`, and all other printing.
 
