@@ -857,6 +857,64 @@ test "a buyout isn't compared with a level that wasn't asked for" with scenarios
   })
 }
 
+test "a buyout pays what the plot would get without one, if that's more" with scenarios {
+  terms = "--present 103 --cell-area 100 --min-remainder 1000 --fencing 3500"
+  with_example(() => {
+    expect schedule_with("--levels 104 {terms}").stdout.lines()[1]
+      == "104,1,200,100,1300,no,4250.00"
+    expect schedule_with("--levels 105 {terms}") == CommandResult {
+      stdout: """
+        {plot_heading}
+        105,1,600,100,900,yes,5250.00
+        105,2,200,100,1400,no,4700.00
+        105,4,200,0,1000,no,4100.00
+
+        """,
+    }
+  })
+}
+
+test "a schedule can go from a large allowance to a buyout" with scenarios {
+  terms = "{example_terms} --min-remainder 1000 --fencing 3500"
+  with_example(() => {
+    expect schedule_with("--levels 104,105,106 {terms}") == CommandResult {
+      stdout: """
+        {plot_heading}
+        104,1,200,100,1300,no,4125.00
+        104,2,200,100,1400,no,4500.00
+        104,4,100,0,1100,no,3800.00
+        105,1,600,100,900,yes,5125.00
+        105,2,200,100,1400,no,4500.00
+        105,4,200,0,1000,no,4100.00
+        106,1,600,100,900,yes,5125.00
+        106,2,400,100,1200,no,5300.00
+        106,3,300,0,1200,no,3875.00
+        106,4,200,0,1000,no,4100.00
+
+        """,
+    }
+  })
+}
+
+test "the owners of land that earns nothing keep the allowance in a buyout" with scenarios {
+  terms = "--present 103 --cell-area 100 --min-remainder 1000 --fencing 100"
+  with_example(() => {
+    write_register("1,Ames,1,0\n1,Cole,2,0\n2,Brook Farm,1,4\n3,Ames,1,1.25\n4,Cole,1,3\n")
+    expect schedule_with("--levels 104,105 {terms} --by owner") == CommandResult {
+      stdout: """
+        level,owner,amount,made up of
+        104,Ames,33.33,33.33 for plot 1
+        104,Brook Farm,1300.00,1300.00 for plot 2
+        104,Cole,466.67,66.67 for plot 1; 400.00 for plot 4
+        105,Ames,33.33,33.33 for plot 1
+        105,Brook Farm,1300.00,1300.00 for plot 2
+        105,Cole,766.67,66.67 for plot 1; 700.00 for plot 4
+
+        """,
+    }
+  })
+}
+
 fn write_grid(name: Str, values: [Int], columns: Size) {
   write_file(
     name,
