@@ -140,18 +140,16 @@ pub spec fn Loss.grows_into(self, later: Loss) -> Bool {
 
 pub proof fn greater_loss_earns_no_less(loss: Loss, later: Loss, rate: Rate, terms: Terms) {
   require loss.grows_into(later)
-
-  // All that a plot can lose is its allowance, and only as it's bought out.
-  claim cents_due(loss, rate, terms) - cents_due(later, rate, terms)
-    <= if keeps_too_little(later, terms) and not keeps_too_little(loss, terms) {
-      terms.fencing.units
-    } else {
-      0
-    }
+  claim cents_due(loss, rate, terms) <= cents_due(later, rate, terms)
 
   // A plot that's bought out stays so.
   prove if keeps_too_little(loss, terms) { keeps_too_little(later, terms) }
 
   // Flooded land is never paid less than cut off land.
   prove paid_land(loss, terms) <= paid_land(later, terms)
+}
+
+// With no minimum, no plot is bought out.
+pub proof fn buyout_costs_the_owners_nothing(loss: Loss, rate: Rate, terms: Terms) {
+  claim cents_due(loss, rate, terms) >= cents_due(loss, rate, Terms { ..terms, min_remainder: 0 })
 }

@@ -1103,6 +1103,32 @@ test "a schedule adds up, agrees with the report, and never falls as the level r
   })
 }
 
+// Each affected plot's cents, from a run of one level. It's none if that level escapes.
+fn amounts_alone(study: Study, pricing: Pricing, level: Int) -> Map<Text, Int>? {
+  run = run_command(prepare_schedule(study, Pricing { ..pricing, levels: [level] }))
+  if run.exit_code == 1 { return none }
+  expect run.exit_code == 0
+  Map.of(csv.rows(run.stdout, ',')[1..], row => (row[1], cents(row[6])))
+}
+
+test "between separate runs, neither a higher level nor a buyout lowers an amount" (seed: u32)
+    with scenarios {
+  study = random_study(seed, has_gaps: each(false, true))
+  if not study.site.is_dam.has(true) { return }
+  pricing = random_pricing(seed, study, has_fencing: true)
+  with_tool(() => {
+    var paid_below = Map<Text, Int>()
+    for level in pricing.levels.sorted() {
+      paid = amounts_alone(study, pricing, level) else break
+      without_buyouts = amounts_alone(study, Pricing { ..pricing, min_remainder: 0 }, level)
+        else panic("the terms don't decide whether a level escapes")
+      for plot, before in paid_below { expect paid[plot] >= before }
+      for plot, unbought in without_buyouts { expect paid[plot] >= unbought }
+      paid_below = paid
+    }
+  })
+}
+
 test "generated schedules often pay for cut off land, both in a buyout and not" {
   var bought = 0, kept = 0
   for seed in 0..200 {

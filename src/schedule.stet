@@ -350,6 +350,7 @@ pub spec fn Candidate.pays_at_most(self, higher: Candidate) -> Bool {
   }
 }
 
+// The two candidates may come from separate runs, and the terms may have any allowance.
 pub proof fn higher_level_pays_no_less(
   site: Site,
   plots: [Int],
@@ -363,7 +364,6 @@ pub proof fn higher_level_pays_no_less(
   require plots.size == site.heights.size and lower.is_up_to(higher)
   require is_candidate_of(site, plots, lower, register, terms, below)
   require is_candidate_of(site, plots, higher, register, terms, above)
-  require terms.fencing == 0 or below.has_no_fall_to(above)
   claim below.pays_at_most(above)
 
   fates = land.all_fates(site, lower)
