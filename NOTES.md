@@ -1,7 +1,7 @@
 # Notes
 
 ## Open questions
-1. What should a plot be paid when its buyout comes to less than its land and fencing at a lower level? In README.md's example, with `--min-remainder 1000 --fencing 3500`, plot 1 would get 4125.00 at level 104, and only 4000.00 when it's bought out at 106. A plot whose rate is 0 falls that way with any allowance. That breaks rule 14, so such a schedule is refused. Only the levels of one schedule are compared, so separate runs still give those two figures. Should the buyout be topped up, the allowance be capped, or rule 14 leave the allowance out?
+None.
 
 ## Rules that must always hold
 1. Ground floods when, and only when, water has a path to it from the starting cell, through cell edges, over surveyed ground below the level, and not through the dam.
@@ -17,10 +17,11 @@
 11. The number that marks unsurveyed cells never enters a volume.
 12. At each level of a schedule, the owners' amounts add up to each plot's amount, and to the level's, to the cent.
 13. Each level's areas in a schedule are those that `report` gives, and a level that escapes is never priced.
-14. A higher level never lowers a plot's amount. A schedule in which the fencing allowance would make it do so is refused.
+14. A higher level never lowers a plot's amount, with any allowance, in one run or between runs that differ only in `--levels`.
 15. A plot gets the fencing allowance at most once at a level, however many owners it has, and a plot that isn't affected gets nothing.
 16. The allowance never changes an area, or which plots are affected or bought out.
-17. Without `--fencing`, or with 0, a plot's amount is just its land's price, and no schedule is refused under rule 14.
+17. Without `--fencing`, or with 0, a plot's amount is just its land's price.
+18. A bought out plot never gets less than if it weren't bought out.
 
 ## Other rules
 - Access is a walk over dry cells, through cell edges, to the rim of the grid. If `--access` names the cells where roads come in, only those count.
@@ -52,7 +53,7 @@
 - Every line of the register is checked, even for a plot that's unaffected or outside the grid.
 - Land that was already cut off is paid for in full once it floods. While it's dry, it isn't part of the remainder, and a buyout doesn't pay for it.
 - An affected plot with no remainder counts as bought out whenever `--min-remainder` is above 0, and never when it's 0.
-- An affected plot that isn't bought out gets the fencing allowance even if it has no remainder to fence.
+- The fencing allowance counts even for an affected plot that has no remainder to fence.
 - `--fencing` can't have an exponent, or a third decimal place even if that's 0. One that's above the limit on amounts is refused even if no plot would get it.
 - A joint owner's share can fall by a cent when the plot's amount rises, because of the rule for leftover cents. That's accepted.
 - A schedule is accepted or refused alike whichever table `--by` chooses.

@@ -132,7 +132,7 @@ A plot is affected if it has newly flooded or newly cut off land, and then has t
 
 The fencing allowance is added once to each affected plot that isn't bought out, even if its land earns 0.00. Nothing scales it, and it's part of the plot's amount in all three tables.
 
-A buyout can therefore come to less than the plot's land and allowance at a lower level. Since a higher level must never lower a plot's amount, **a schedule is refused if that happens between two of its levels,** and the first such plot is named. It can only happen where the allowance is more than `--min-remainder` times the plot's rate. See the open question in NOTES.md.
+A bought out plot gets the greater of its buyout and what it would get at that level if it weren't bought out, allowance included. It's marked `yes` either way.
 
 A plot's amount is rounded once, to the cent, with halves going up. Its owners share the land's price and the allowance as one sum. Each owner's share is rounded down, and the leftover cents go one each to those who lost the largest fractions, with ties going to the earlier line. A level that escapes has one row, marked `ESCAPES`, and affects no plot. A refusal gives no output.
 
@@ -175,14 +175,14 @@ The proofs begin once the files and options have been read, and end before anyth
 **The schedule**
 - It has each of your levels, lowest first, worked out from your present level, roads, plots, register and terms. One that finishes gives exit code 1 exactly when a level escapes, and a level is left unpriced exactly when it escapes.
 - At any other level, each affected plot is listed once, by number, and no other is. Its newly flooded and newly cut off cells are those of its account in `report`, and its remainder is its dry cells that keep access, including any under the dam. The added storage is the level's volume less the present level's.
-- An affected plot is bought out exactly when its remainder is below the minimum. Its amount is the land's exact price, rounded once with halves going up, plus the fencing allowance if it isn't bought out.
-- The allowance changes no plot's areas, nor which plots are affected or bought out. Between them, a plot's owners get exactly one allowance more than without it, or nothing more if it's bought out.
+- An affected plot is bought out exactly when its remainder is below the minimum. Its amount is the lost land's exact price, rounded once with halves going up, plus the fencing allowance. If it's bought out, it gets the greater of that and its buyout, so never less than if nothing were bought out.
+- The allowance changes no plot's areas, nor which plots are affected or bought out. Between them, a plot's owners get exactly one allowance more than without it, or from nothing to one allowance more if it's bought out.
 - A plot's amount is divided so that each owner's share is less than a cent from their exact share. The table by owner adds up to each plot's amount, and to the level's. That it gives each owner their own share is only tested.
-- A plot that's paid at one level of a schedule is paid at least as much at each higher one that doesn't escape. With no fencing allowance, that also holds between runs that differ only in `--levels`. With one, it's checked on every run, and a schedule that breaks it is always refused, but **a separate run at a higher level can pay less.** Either way, a joint owner's share of a plot can fall by a cent.
+- A plot that's paid at one level of a schedule is paid at least as much at each higher one that doesn't escape. That holds with any allowance, and also between runs that differ only in `--levels`. But a joint owner's share of a plot can fall by a cent.
 
 **Only tested**
 - In a schedule: who gets the leftover cents, the order of the owners, and the counts and areas in a level's row.
-- That a schedule is only refused for the reasons above, and that a plot whose amount is said to fall really would get less.
+- That a schedule is only refused for the reasons above.
 - Reading the files and options, refusing a repeated option, the wording of refusals, that a refusal gives no output, and exit codes other than 0 and 1.
 - The ties: which of a hollow's equal passes is named, including that it's on the side that the water comes from, the order of hollows that join at one level, and which of equally low cells is named for an escape.
 - That each table is printed, with the right figures in its rows, which levels `--step` lists, multiplying areas and volumes by the cell's area, the warning from `joins`, and all other printing.

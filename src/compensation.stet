@@ -36,25 +36,21 @@ spec fn keeps_too_little(loss: Loss, terms: Terms) -> Bool {
   loss.remainder * terms.cell_area.units < terms.min_remainder.units
 }
 
-// The land that's paid for, in hundredths of a cell.
-spec fn paid_land(loss: Loss, terms: Terms) -> Int {
-  if keeps_too_little(loss, terms) {
-    100 * (loss.newly_flooded + loss.newly_cut_off + loss.remainder)
-  } else {
-    100 * loss.newly_flooded + terms.cut_off_percent * loss.newly_cut_off
-  }
+// The exact price of so many hundredths of a cell, rounded once to the cent, with halves going up.
+spec fn land_cents(hundredths: Int, rate: Rate, terms: Terms) -> Int {
+  (hundredths * (terms.cell_area.units * rate.units) + 5_000_000_000_000) / 10_000_000_000_000
 }
 
-// The land's exact price, rounded once to the cent, with halves going up.
-spec fn land_cents(loss: Loss, rate: Rate, terms: Terms) -> Int {
-  exact = paid_land(loss, terms) * (terms.cell_area.units * rate.units)
-  (exact + 5_000_000_000_000) / 10_000_000_000_000
-}
-
-// The rule itself: the land's price, and one allowance unless the plot is bought out.
+// The rule itself: the lost land and one allowance, or a buyout if that applies and is more.
 pub spec fn cents_due(loss: Loss, rate: Rate, terms: Terms) -> Int {
-  land_cents(loss, rate, terms)
-    + if keeps_too_little(loss, terms) { 0 } else { terms.fencing.units }
+  lost = 100 * loss.newly_flooded + terms.cut_off_percent * loss.newly_cut_off
+  whole = 100 * (loss.newly_flooded + loss.newly_cut_off + loss.remainder)
+  unbought = land_cents(lost, rate, terms) + terms.fencing.units
+  if keeps_too_little(loss, terms) {
+    max(land_cents(whole, rate, terms), unbought)
+  } else {
+    unbought
+  }
 }
 
 // Each owner is paid to within a cent of their exact share, and no cent is lost or added.
@@ -76,10 +72,10 @@ pub spec fn Award.follows(self, holding: Holding, terms: Terms) -> Bool {
 
 // `base` is the same plot's award without an allowance.
 pub spec fn Award.only_adds(self, allowance: Money, base: Award) -> Bool {
+  added = @payments.sum(payment => payment.amount.units) - base.amount.units
   @loss == base.loss
     and @is_bought_out == base.is_bought_out
-    and @payments.sum(payment => payment.amount.units)
-      == base.amount.units + if @is_bought_out { 0 } else { allowance.units }
+    and if @is_bought_out { 0 <= added <= allowance.units } else { added == allowance.units }
 }
 
 // Returns none if the amount is too large for Money.
@@ -107,17 +103,24 @@ fn price(loss: Loss, rate: Rate, terms: Terms) -> Money? {
   claim (result is none) == (cents_due(loss, rate, terms) > Int.max_value())
   claim if result is some(amount) { amount.units == cents_due(loss, rate, terms) }
 
-  percent_of_a_cell: i128 = if is_bought_out(loss, terms) {
-    100 * (i128(loss.newly_flooded) + loss.newly_cut_off + loss.remainder)
-  } else {
-    100 * i128(loss.newly_flooded) + i128(terms.cut_off_percent) * loss.newly_cut_off
-  }
+  lost = 100 * i128(loss.newly_flooded) + i128(terms.cut_off_percent) * loss.newly_cut_off
+  lost_price = try land_price(lost, rate, terms)
+  unbought = try lost_price.checked_add(terms.fencing)
+  if not is_bought_out(loss, terms) { return unbought }
+
+  whole = 100 * (i128(loss.newly_flooded) + loss.newly_cut_off + loss.remainder)
+  max(try land_price(whole, rate, terms), unbought)
+}
+
+fn land_price(hundredths: i128, rate: Rate, terms: Terms) -> Money? {
+  require hundredths >= 0
+  claim (result is none) == (land_cents(hundredths, rate, terms) > Int.max_value())
+  claim if result is some(amount) { amount.units == land_cents(hundredths, rate, terms) }
 
   cell_price = i128(terms.cell_area.units) * rate.units
-  exact = try percent_of_a_cell.checked_mul(cell_price)
+  exact = try hundredths.checked_mul(cell_price)
   cents = exact.div_round(units_per_cent, :half_up) else never
-  land_price = Money.units(try Int.of(cents))
-  if is_bought_out(loss, terms) { land_price } else { land_price.checked_add(terms.fencing) }
+  Money.units(try Int.of(cents))
 }
 
 fn divide(amount: Money, shares: [Share]) -> List<Payment> {
@@ -146,7 +149,8 @@ pub proof fn greater_loss_earns_no_less(loss: Loss, later: Loss, rate: Rate, ter
   prove if keeps_too_little(loss, terms) { keeps_too_little(later, terms) }
 
   // Flooded land is never paid less than cut off land.
-  prove paid_land(loss, terms) <= paid_land(later, terms)
+  prove 100 * loss.newly_flooded + terms.cut_off_percent * loss.newly_cut_off
+    <= 100 * later.newly_flooded + terms.cut_off_percent * later.newly_cut_off
 }
 
 // With no minimum, no plot is bought out.

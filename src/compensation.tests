@@ -36,11 +36,12 @@ test "an amount is exact up to the limit, and there's none beyond it" {
   expect price(flooded(Size.largest()), 0, huge_cells) == 0
 }
 
-test "the allowance counts toward the limit, unless the plot is bought out" {
+test "the allowance counts toward the limit, even if the plot is bought out" {
   terms = Terms { ..plain_terms, fencing: 92233720368547757.07 }
   expect price(flooded(1), 1, terms) == 92233720368547758.07
   expect price(flooded(1), 1.01, terms) is none
-  expect price(flooded(1), 1.01, Terms { ..terms, min_remainder: 1 }) == 1.01
+  expect price(flooded(1), 1, Terms { ..terms, min_remainder: 1 }) == 92233720368547758.07
+  expect price(flooded(1), 1.01, Terms { ..terms, min_remainder: 1 }) is none
 }
 
 fn cents_for(cents: Int, parts: [Parts]) -> List<Int> {

@@ -701,7 +701,7 @@ test "a plot's amount or a level's total that's too large is refused" with scena
 
 const example_terms = "--present 103 --cell-area 100 --cut-off-percent 50"
 
-test "each affected plot gets the fencing allowance, unless it's bought out" with scenarios {
+test "each affected plot gets the fencing allowance, unless its buyout is more" with scenarios {
   (minimum, first_plot) = each(("", "no,1775.00"), (" --min-remainder 1000", "yes,4000.00"))
   with_example(() => {
     expect schedule_with("--levels 104,106 {example_terms} --fencing 150{minimum}")
@@ -820,40 +820,18 @@ test "allowances that make a level's total too large are refused" with scenarios
   })
 }
 
-fn refused_for_fall(plot: Int, below: (Int, Str), above: (Int, Str)) -> CommandResult {
-  refused(
-    "a higher level can't lower a plot's amount, but with --fencing, plot {plot} would get "
-      + "{below.1} at level {below.0}, and only {above.1} when it's bought out at level {above.0}"
-  )
-}
-
-test "a buyout may equal a lower level's amount, but can't be a cent less" with scenarios {
+test "a buyout is topped up as soon as it's a cent short" with scenarios {
   options = "--levels 110,106,103,104 {example_terms} --min-remainder 1000"
   with_example(() => {
-    tied = schedule_with("{options} --fencing 3375")
-    expect tied.stdout.contains("\n104,1,200,100,1300,no,4000.00\n")
-    expect tied.stdout.contains("\n106,1,600,100,900,yes,4000.00\n")
-    for by in ["plot", "owner", "level"] {
-      expect schedule_with("{options} --fencing 3375.01 --by {by}")
-        == refused_for_fall(1, (104, "4000.01"), (106, "4000.00"))
+    for (fencing, below, above) in [
+      ("2375", "3000.00", "4000.00"),
+      ("2375.01", "3000.01", "4000.01"),
+      ("3375.01", "4000.01", "5000.01"),
+    ] {
+      run = schedule_with("{options} --fencing {fencing}")
+      expect run.stdout.contains("\n104,1,200,100,1300,no,{below}\n")
+      expect run.stdout.contains("\n106,1,600,100,900,yes,{above}\n")
     }
-  })
-}
-
-test "any allowance is more than the buyout of land that earns nothing" with scenarios {
-  with_example(() => {
-    write_register("1,Ames,1,0\n2,Brook Farm,1,4\n3,Ames,1,1.25\n4,Cole,1,3\n")
-    expect schedule_with("--levels 104,106 {example_terms} --min-remainder 1000 --fencing 0.01")
-      == refused_for_fall(1, (104, "0.01"), (106, "0.00"))
-  })
-}
-
-// This is part of the open question in NOTES.md.
-test "a buyout isn't compared with a level that wasn't asked for" with scenarios {
-  (level, row) = each((104, "1,200,100,1300,no,4125.00"), (106, "1,600,100,900,yes,4000.00"))
-  with_example(() => {
-    run = schedule_with("--levels {level} {example_terms} --min-remainder 1000 --fencing 3500")
-    expect run.exit_code == 0 and run.stdout.lines()[1] == "{level},{row}"
   })
 }
 
@@ -1031,16 +1009,10 @@ test "each table of a schedule is the model's" (seed: u32) with scenarios {
   if not study.site.is_dam.has(true) { return }
   pricing = random_pricing(seed, study, has_fencing: each(false, true))
   escapes = pricing.levels.any(level => model.stored(study.site, level) is none)
-  has_fall = model.has_fall(study, pricing)
   with_tool(() => {
     command = prepare_schedule(study, pricing)
     for by in ["plot", "owner", "level"] {
       run = run_command("{command} --by {by}")
-      if has_fall {
-        expect run.exit_code == 2 and run.stdout == "" and run.stderr.contains("can't lower")
-        continue
-      }
-
       expect run.exit_code == if escapes { 1 } else { 0 }
       expect run.stdout.lines()[1..].map(line => Text(line))
         == pricing.levels.sorted().flat_map(level => {
@@ -1063,9 +1035,6 @@ test "a schedule adds up, agrees with the report, and never falls as the level r
   pricing = random_pricing(seed, study, has_fencing: each(false, true))
   with_tool(() => {
     command = prepare_schedule(study, pricing)
-
-    // The test above checks exactly which schedules are refused.
-    if pricing.fencing_cents > 0 and run_command(command).stderr.contains("can't lower") { return }
     tables =
       ["plot", "owner", "level"].map(by => csv.rows(run_command("{command} --by {by}").stdout, ','))
     var paid_below = Map<Text, Int>()
@@ -1144,19 +1113,23 @@ test "generated schedules often pay for cut off land, both in a buyout and not" 
   expect bought >= 15 and kept >= 15
 }
 
-test "generated schedules often buy out a fenced plot, both for less and not" {
-  var falling = 0, rising = 0
+test "generated schedules often buy out a fenced plot, both with a top-up and without" {
+  var topped_up = 0, plain = 0
   for seed in 0..200 {
     study = random_study(u32(seed))
     pricing = random_pricing(u32(seed), study, has_fencing: true)
-    held = pricing.levels.filter(level => model.stored(study.site, level) is not none)
-    bills = held.flat_map(level => model.bills(Study { ..study, proposed: level }, pricing))
+    held = pricing.levels
+      .filter(level => model.stored(study.site, level) is not none)
+      .map(level => Study { ..study, proposed: level })
+    bills = held.flat_map(raised => model.bills(raised, pricing))
+    unfenced = held.flat_map(raised => model.bills(raised, Pricing { ..pricing, fencing_cents: 0 }))
     fenced = bills.filter(bill => not bill.is_bought).map(bill => bill.plot)
-    if not bills.any(bill => bill.is_bought and fenced.has(bill.plot)) { continue }
-    if model.has_fall(study, pricing) { falling += 1 } else { rising += 1 }
+    bought = bills.filter(bill => bill.is_bought and fenced.has(bill.plot))
+    if bought.any(bill => not unfenced.has(bill)) { topped_up += 1 }
+    if bought.any(bill => unfenced.has(bill)) { plain += 1 }
   }
 
-  expect falling >= 10 and rising >= 10
+  expect topped_up >= 10 and plain >= 10
 }
 
 test "generated studies often have a second road that matters, and each kind of cut off land" {

@@ -314,29 +314,11 @@ pub fn bills(study: Study, pricing: Pricing) -> List<Bill> {
     remainder = study.cell_area * cells.count(cell => has_access[cell])
     rate = pricing.entries.filter(entry => entry.plot == plot)[0].rate
     is_bought = remainder < pricing.min_remainder
-    millionths = if is_bought {
-      (flooded + cut_off + remainder) * rate * 100
-    } else {
-      flooded * rate * 100 + cut_off * rate * pricing.percent
-    }
-
-    fence = if is_bought { 0 } else { pricing.fencing_cents }
-    cents = (millionths + 5000) / 10_000 + fence
+    millionths = flooded * rate * 100 + cut_off * rate * pricing.percent
+    unbought = (millionths + 5000) / 10_000 + pricing.fencing_cents
+    buyout = ((flooded + cut_off + remainder) * rate + 50) / 100
+    cents = if is_bought and buyout > unbought { buyout } else { unbought }
     Bill { plot, flooded, cut_off, remainder, is_bought, cents }
-  })
-}
-
-// Whether any plot would be paid less at one of the levels than at any lower one.
-pub fn has_fall(study: Study, pricing: Pricing) -> Bool {
-  held = pricing.levels.filter(level => stored(study.site, level) is not none)
-  owed = held.flat_map(level => {
-    bills(Study { ..study, proposed: level }, pricing).map(bill => (level, bill))
-  })
-
-  owed.any(((low, first)) => {
-    owed.any(
-      ((high, second)) => low < high and first.plot == second.plot and second.cents < first.cents
-    )
   })
 }
 

@@ -88,13 +88,7 @@ fn add_items(edit by_owner: Map<Text, Offer>, award: Award) {
   }
 }
 
-// A plot's amount at one level.
-pub data Quote { level: Int, amount: Money }
-
-// A plot whose buyout comes to less than its land and allowance did at a lower level.
-pub data Fall { plot: Int, below: Quote, above: Quote }
-
-pub type Problem = unregistered(plots: List<Int>) | too_large(level: Int) | falls(Fall)
+pub type Problem = unregistered(plots: List<Int>) | too_large(level: Int)
 
 pub Problem is Shown {
   fn text(self) -> Text {
@@ -104,10 +98,6 @@ pub Problem is Shown {
       :too_large(level) =>
         "the amounts at level {level} come to more than {Money.units(Int.max_value())}, "
           + "which is too large to keep exact"
-      :falls(Fall { plot, below, above }) =>
-        "a higher level can't lower a plot's amount, but with --fencing, plot {plot} would get "
-          + "{below.amount} at level {below.level}, and only {above.amount} "
-          + "when it's bought out at level {above.level}"
     }
   }
 }
@@ -173,15 +163,11 @@ pub fn candidates(
   register: Register,
   terms: Terms,
 ) -> List<Candidate> {
-  proved require every i in 1..raisings.size { raisings[i - 1].proposed < raisings[i].proposed }
   claim if succeeds {
     result.size == raisings.size and every at, candidate in result {
       is_candidate_of(flood.site, plots, raisings[at], register, terms, candidate)
     }
   }
-
-  claim if succeeds and terms.fencing > 0 { has_no_fall(result) }
-  claim if terms.fencing == 0 { first_fall never called }
 
   curve = Curve(flood)
   impacts = raisings.map(raising => impact_of(flood, curve, plots, raising))
@@ -199,63 +185,7 @@ pub fn candidates(
     found.push(Candidate { level, costing })
   }
 
-  // Only the loss of an allowance can lower an amount.
-  if terms.fencing > 0 and first_fall(found) is some(fall) { fail Problem.falls(fall) }
   found
-}
-
-// No plot that's in both lists gets less in the second.
-spec fn none_is_less(below: [Award], above: [Award]) -> Bool {
-  every award in below {
-    every later in above {
-      if later.plot == award.plot { later.amount >= award.amount }
-    }
-  }
-}
-
-pub spec fn Candidate.has_no_fall_to(self, higher: Candidate) -> Bool {
-  if @costing is some(below) and higher.costing is some(above) {
-    none_is_less(below.awards, above.awards)
-  }
-}
-
-pub spec fn has_no_fall(rising: [Candidate]) -> Bool {
-  every j in 0..rising.size {
-    every i in 0..j { rising[i].has_no_fall_to(rising[j]) }
-  }
-}
-
-// Each award's plot has a quote for at least as much.
-spec fn are_covered(awards: [Award], quotes: Map<Int, Quote>) -> Bool {
-  every award in awards {
-    quotes.get(award.plot) is some(quote) and quote.amount >= award.amount
-  }
-}
-
-fn first_fall(rising: [Candidate]) -> Fall? {
-  claim if result is none { has_no_fall(rising) }
-
-  var latest = Map<Int, Quote>()
-  for at, candidate in rising {
-    costing = candidate.costing else continue
-    for done, award in costing.awards {
-      invariant are_covered(costing.awards[..done], latest)
-      invariant every i in 0..at {
-        if rising[i].costing is some(lower) {
-          are_covered(lower.awards, latest) and none_is_less(lower.awards, costing.awards[..done])
-        }
-      }
-
-      above = Quote { level: candidate.level, amount: award.amount }
-      if latest.get(award.plot) is some(below) and above.amount < below.amount {
-        return Fall { plot: award.plot, below, above }
-      }
-
-      latest[award.plot] = above
-    }
-  }
-
-  none
 }
 
 // Returns none if water escapes.
@@ -392,7 +322,7 @@ pub proof fn higher_level_pays_no_less(
 }
 
 // With an allowance, the same plots lose the same land and are bought out alike. Between them, a
-// plot's owners get just one allowance more, or nothing more if it's bought out.
+// plot's owners get just one allowance more, or at most that if it's bought out.
 pub proof fn allowance_is_paid_once(
   site: Site,
   plots: [Int],

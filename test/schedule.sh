@@ -44,19 +44,20 @@ expect_exit 0 register --levels 998 --by owner
 grep -q '^998,Crown,7960050.00,50.00 for plot 1001; ' out
 test "$(grep -c '^998,Tenant [0-9]*,25.00,25.00 for plot [0-9]*$' out)" = 159201
 
-# Only the four corner plots at level 999 aren't bought out, and each is worth 75.00 when it is.
+# Only the four corner plots at level 999 aren't bought out. A buyout is 75.00, so each of the others
+# gets its flooded land and the allowance.
 expect_exit 0 register --levels 998,999,1001 --min-remainder 21 --fencing 72 --by level
 cat > expected <<END
 level,added storage,plots,bought out,newly flooded,newly cut off,amount
-998,1325348990,159201,159201,3980025,0,11940075.00
-999,1329336999,160801,160797,3988009,0,12060075.00
-1001,1337337001,160801,160801,4004001,0,12060075.00
+998,1325348990,159201,159201,3980025,0,23402547.00
+999,1329336999,160801,160797,3988009,0,23541699.00
+1001,1337337001,160801,160801,4004001,0,23589675.00
 END
 diff expected out
 
-expect_exit 2 register --levels 998,999,1001 --min-remainder 21 --fencing 72.01
-test ! -s out
-grep -q 'plot 0 would get 75.01 at level 999, and only 75.00 ' err
+expect_exit 0 register --levels 998,999,1001 --min-remainder 21 --fencing 72.01
+grep -qx '999,0,1,0,24,no,75.01' out
+grep -qx '1001,0,9,0,16,yes,99.01' out
 
 # However many plots are missing, the refusal names them all.
 head -n 1 register > empty
