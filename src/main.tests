@@ -893,6 +893,38 @@ test "the owners of land that earns nothing keep the allowance in a buyout" with
   })
 }
 
+test "a buyout pays for a plot's land on an old island" with scenarios {
+  with_example(() => {
+    expect schedule_with("--levels 106 --present 104 --cell-area 100 --min-remainder 1000")
+      == CommandResult {
+        stdout: """
+          {plot_heading}
+          106,1,400,0,900,yes,3500.00
+          106,2,200,0,1200,no,800.00
+          106,3,300,0,1200,no,375.00
+          106,4,100,0,1000,no,300.00
+
+          """,
+      }
+  })
+}
+
+test "land that no road reaches isn't remainder, and is only paid for in a buyout" with scenarios {
+  terms = "--cell-area 100 --min-remainder 1 --fencing 150"
+  with_example(() => {
+    expect schedule_with("--levels 106 --present 104 --access 4,4 {terms}") == CommandResult {
+      stdout: """
+        {plot_heading}
+        106,1,400,0,100,no,1150.00
+        106,2,200,0,100,no,950.00
+        106,3,300,0,0,yes,1875.00
+        106,4,100,0,0,yes,3300.00
+
+        """,
+    }
+  })
+}
+
 fn write_grid(name: Str, values: [Int], columns: Size) {
   write_file(
     name,
