@@ -37,7 +37,7 @@ spec fn keeps_too_little(loss: Loss, terms: Terms) -> Bool {
 }
 
 // The exact price of so many hundredths of a cell, rounded once to the cent, with halves going up.
-spec fn land_cents(hundredths: Int, rate: Rate, terms: Terms) -> Int {
+pub spec fn land_cents(hundredths: Int, rate: Rate, terms: Terms) -> Int {
   (hundredths * (terms.cell_area.units * rate.units) + 5_000_000_000_000) / 10_000_000_000_000
 }
 

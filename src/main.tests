@@ -1130,6 +1130,30 @@ test "between separate runs, neither a higher level nor a buyout lowers an amoun
   })
 }
 
+test "a buyout pays for all the land that a report of today's level calls dry" (seed: u32)
+    with scenarios {
+  study = random_study(seed, has_gaps: each(false, true))
+  if not study.site.is_dam.has(true) { return }
+  present = study.present else return
+  pricing = random_pricing(seed, study)
+  with_tool(() => {
+    rows = csv.rows(run_command(prepare_schedule(study, pricing)).stdout, ',')
+    bought = rows.filter(row => row[5] == "yes")
+    if bought.is_empty() { return }
+    options = "{site_options(study.site)} --cell-area {study.cell_area}"
+    today = run_command("report heights plots {options} --level {present}")
+    accounts =
+      table_rows(today, "Area of each plot").map(row => row.words().map(word => Text(word)))
+    for row in bought {
+      account = accounts.first_where(found => found[0] == row[1]) else panic("it has an account")
+      entry =
+        pricing.entries.first_where(found => "{found.plot}" == row[1]) else panic("it's registered")
+      dry = account[3].to_int() else panic("that's an area")
+      expect cents(row[6]) == (dry * entry.rate + 50) / 100
+    }
+  })
+}
+
 test "generated schedules often pay for cut off land, both in a buyout and not" {
   var bought = 0, kept = 0
   for seed in 0..200 {

@@ -369,6 +369,31 @@ pub proof fn allowance_is_paid_once(
   }
 }
 
+spec fn dry_cells(site: Site, plots: [Int], plot: Int, level: Int) -> Int {
+  range_list(0, plots.size).count(cell => plots[cell] == plot and not site.floods(cell, level))
+}
+
+// A plot is never bought for less than the full price of all its land that's dry today.
+pub proof fn buyout_pays_for_all_dry_land(
+  site: Site,
+  plots: [Int],
+  raising: Raising,
+  register: Register,
+  terms: Terms,
+  candidate: Candidate,
+) {
+  require plots.size == site.heights.size
+  require is_candidate_of(site, plots, raising, register, terms, candidate)
+  claim if candidate.costing is some(costing) {
+    every award in costing.awards {
+      dry = dry_cells(site, plots, award.plot, raising.present)
+      if award.is_bought_out {
+        award.amount.units >= compensation.land_cents(100 * dry, register[award.plot].rate, terms)
+      }
+    }
+  }
+}
+
 proof fn listed_iff_affected(plots: [Int], fates: [Fate], costing: Costing, plot: Int) {
   require are_losses(plots, fates, costing.losses())
   claim is_affected(plots, fates, plot) == any award in costing.awards { award.plot == plot }
