@@ -15,7 +15,7 @@ pub data Terms {
 }
 
 // Numbers of a plot's cells. The remainder is its dry land that keeps access.
-pub data Loss { newly_flooded: Size, newly_cut_off: Size, remainder: Size }
+pub data Loss { newly_flooded: Size, newly_cut_off: Size, remainder: Size, already_cut_off: Size }
 
 pub data Payment { owner: Text, amount: Money }
 
@@ -36,6 +36,10 @@ spec fn keeps_too_little(loss: Loss, terms: Terms) -> Bool {
   loss.remainder * terms.cell_area.units < terms.min_remainder.units
 }
 
+pub spec fn Loss.dry_today(self) -> Int {
+  @newly_flooded + @newly_cut_off + @remainder + @already_cut_off
+}
+
 // The exact price of so many hundredths of a cell, rounded once to the cent, with halves going up.
 pub spec fn land_cents(hundredths: Int, rate: Rate, terms: Terms) -> Int {
   (hundredths * (terms.cell_area.units * rate.units) + 5_000_000_000_000) / 10_000_000_000_000
@@ -44,10 +48,9 @@ pub spec fn land_cents(hundredths: Int, rate: Rate, terms: Terms) -> Int {
 // The rule itself: the lost land and one allowance, or a buyout if that applies and is more.
 pub spec fn cents_due(loss: Loss, rate: Rate, terms: Terms) -> Int {
   lost = 100 * loss.newly_flooded + terms.cut_off_percent * loss.newly_cut_off
-  whole = 100 * (loss.newly_flooded + loss.newly_cut_off + loss.remainder)
   unbought = land_cents(lost, rate, terms) + terms.fencing.units
   if keeps_too_little(loss, terms) {
-    max(land_cents(whole, rate, terms), unbought)
+    max(land_cents(100 * loss.dry_today(), rate, terms), unbought)
   } else {
     unbought
   }
@@ -108,8 +111,8 @@ fn price(loss: Loss, rate: Rate, terms: Terms) -> Money? {
   unbought = try lost_price.checked_add(terms.fencing)
   if not is_bought_out(loss, terms) { return unbought }
 
-  whole = 100 * (i128(loss.newly_flooded) + loss.newly_cut_off + loss.remainder)
-  max(try land_price(whole, rate, terms), unbought)
+  dry_today = i128(loss.newly_flooded) + loss.newly_cut_off + loss.remainder + loss.already_cut_off
+  max(try land_price(100 * dry_today, rate, terms), unbought)
 }
 
 fn land_price(hundredths: i128, rate: Rate, terms: Terms) -> Money? {
@@ -136,8 +139,7 @@ fn divide(amount: Money, shares: [Share]) -> List<Payment> {
 pub spec fn Loss.grows_into(self, later: Loss) -> Bool {
   @newly_flooded <= later.newly_flooded
     and @newly_flooded + @newly_cut_off <= later.newly_flooded + later.newly_cut_off
-    and @newly_flooded + @newly_cut_off + @remainder
-      <= later.newly_flooded + later.newly_cut_off + later.remainder
+    and @dry_today() == later.dry_today()
     and later.remainder <= @remainder
 }
 

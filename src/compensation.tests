@@ -3,11 +3,11 @@ import ./register { Parts }
 const plain_terms = Terms { cell_area: 1, cut_off_percent: 100, min_remainder: 0, fencing: 0 }
 
 fn flooded(cells: Size) -> Loss {
-  Loss { newly_flooded: cells, newly_cut_off: 0, remainder: 0 }
+  Loss { newly_flooded: cells, newly_cut_off: 0, remainder: 0, already_cut_off: 0 }
 }
 
 test "cut off land is paid in part, until the remainder is below the minimum" {
-  loss = Loss { newly_flooded: 6, newly_cut_off: 1, remainder: 9 }
+  loss = Loss { newly_flooded: 6, newly_cut_off: 1, remainder: 9, already_cut_off: 0 }
   terms = Terms { cell_area: 100, cut_off_percent: 50, min_remainder: 900, fencing: 0 }
   expect price(loss, 2.5, terms) == 1625
   expect price(loss, 2.5, Terms { ..terms, cut_off_percent: 0 }) == 1500

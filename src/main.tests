@@ -564,7 +564,7 @@ test "amounts are rounded to the cent, and an unaffected plot needn't be registe
   })
 }
 
-test "land that's already cut off earns nothing until it floods" with scenarios {
+test "land that's already cut off earns nothing until it floods or is bought" with scenarios {
   with_example(() => {
     terms = "--cut-off-percent 40 --min-remainder 11"
     expect schedule_with("--levels 106,108 --present 105 {terms} --access 1,7") == CommandResult {
@@ -572,7 +572,7 @@ test "land that's already cut off earns nothing until it floods" with scenarios 
         {plot_heading}
         106,2,2,0,12,no,8.00
         106,3,3,0,12,no,3.75
-        108,1,1,0,8,yes,22.50
+        108,1,1,0,8,yes,25.00
         108,2,5,0,10,yes,60.00
         108,3,6,0,9,yes,18.75
         108,4,1,0,9,yes,30.00

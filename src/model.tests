@@ -316,7 +316,7 @@ pub fn bills(study: Study, pricing: Pricing) -> List<Bill> {
     is_bought = remainder < pricing.min_remainder
     millionths = flooded * rate * 100 + cut_off * rate * pricing.percent
     unbought = (millionths + 5000) / 10_000 + pricing.fencing_cents
-    buyout = ((flooded + cut_off + remainder) * rate + 50) / 100
+    buyout = (study.cell_area * cells.count(cell => not was_wet[cell]) * rate + 50) / 100
     cents = if is_bought and buyout > unbought { buyout } else { unbought }
     Bill { plot, flooded, cut_off, remainder, is_bought, cents }
   })

@@ -109,6 +109,7 @@ spec fn is_loss_of(plots: [Int], fates: [Fate], plot: Int, loss: Loss) -> Bool {
   loss.newly_flooded == cells_with(plots, fates, plot, :newly_flooded)
     and loss.newly_cut_off == cells_with(plots, fates, plot, :newly_cut_off)
     and loss.remainder == cells_with(plots, fates, plot, :keeps_access)
+    and loss.already_cut_off == cells_with(plots, fates, plot, :already_cut_off)
 }
 
 spec fn is_affected(plots: [Int], fates: [Fate], plot: Int) -> Bool {
@@ -223,6 +224,7 @@ fn affected_plots(plots: [Int], fates: [Fate]) -> List<(Int, Loss)> {
       newly_flooded: account.newly_flooded,
       newly_cut_off: account.newly_cut_off,
       remainder: account.dry - account.newly_cut_off - account.already_cut_off,
+      already_cut_off: account.already_cut_off,
     }
 
     if loss.is_affected() { losses.push((plot, loss)) }
@@ -392,6 +394,28 @@ pub proof fn buyout_pays_for_all_dry_land(
       }
     }
   }
+
+  if candidate.costing is some(costing) {
+    fates = land.all_fates(site, raising)
+    prove every award in costing.awards {
+      award.loss.dry_today() == dry_cells(site, plots, award.plot, raising.present)
+    } by {
+      listed_iff_affected(plots, fates, costing, award.plot)
+      loss_counts_all_dry_land(site, plots, raising, award.plot, award.loss)
+    }
+  }
+}
+
+proof fn loss_counts_all_dry_land(
+  site: Site,
+  plots: [Int],
+  raising: Raising,
+  plot: Int,
+  loss: Loss,
+) {
+  require plots.size == site.heights.size
+  require is_loss_of(plots, land.all_fates(site, raising), plot, loss)
+  claim loss.dry_today() == dry_cells(site, plots, plot, raising.present)
 }
 
 proof fn listed_iff_affected(plots: [Int], fates: [Fate], costing: Costing, plot: Int) {
@@ -407,9 +431,14 @@ proof fn counts_grow(plots: [Int], fates: [Fate], later: [Fate], plot: Int) {
     cells_with(plots, later, plot, :newly_cut_off) - cells_with(plots, fates, plot, :newly_cut_off)
   spec kept =
     cells_with(plots, later, plot, :keeps_access) - cells_with(plots, fates, plot, :keeps_access)
+  spec stranded = cells_with(plots, later, plot, :already_cut_off)
+    - cells_with(plots, fates, plot, :already_cut_off)
 
   require plots.size == fates.size and later.size == fates.size
   require every cell in 0..fates.size { fates[cell].can_become(later[cell]) }
 
-  claim flooded >= 0 and flooded + cut_off >= 0 and flooded + cut_off + kept >= 0 and kept <= 0
+  claim flooded >= 0
+    and flooded + cut_off >= 0
+    and flooded + cut_off + kept + stranded == 0
+    and kept <= 0
 }
