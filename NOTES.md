@@ -26,6 +26,7 @@ None.
 ## Other rules
 - Access is a walk over dry cells, through cell edges, to the rim of the grid. If `--access` names the cells where roads come in, only those count.
 - Every dam is a path, and its cells count as dry land of their plots. A walk may also step between any two dam cells that touch at a corner, even cells of different dams. Pieces of cut off land are joined in the same way. No other corner joins land, and none lets water through.
+- Every dam that's given stands at the present level too, and "dry today" is worked out with it there.
 - The dam is as tall as any level needs. Water can go round its ends, but never over it.
 - Ground exactly at the water level is dry and can be walked on, and a pass at that height holds the water back.
 - Water has escaped as soon as it covers a cell on the rim, even where a river comes in, or one that shares an edge with an unsurveyed cell. Such a level gets no plot areas either.

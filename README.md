@@ -1,6 +1,8 @@
 # floodledger
 Works out what raising a reservoir does to the land around it: the level at which each cell joins the water, the exact storage at each level, each plot's flooded area, and the dry land that's newly cut off from access. It also prices that land, to compare levels and make offers.
 
+**A new dam line leaves some land unpaid.** The input can't say where today's dam is, so every dam that you give stands at the present level too. With a new dam line, ground behind it that today's level could reach counts as already flooded, even if it's dry today, and ground under it isn't counted as lost. No warning is given, so settle for that land separately. In the example below, moving the dam to `--dam 2,11:7,11` takes 300 of plot 5's dry land at level 106, and only 100 counts as newly flooded.
+
 ## Running it
 Build it with `stet build -o tmp/floodledger`. Then:
 
@@ -96,7 +98,7 @@ The heights and the plot numbers are two text files of the same shape. Each line
 
 | Option | Meaning |
 |-|-|
-| `--dam 3,9:7,9` | The dam's two ends. Add points for bends, and repeat the option for another dam. Water never tops a dam, and every dam is a path. |
+| `--dam 3,9:7,9` | The dam's two ends. Add points for bends, and repeat the option for another dam. Water never tops a dam, and every dam is a path. **Every dam stands at the present level too:** see the limit at the top. |
 | `--start 5,8` | A cell in the reservoir. Choose its lowest, since the storage table begins above this cell's height. |
 | `--level 106` | The proposed water level. Only ground below it can flood. |
 | `--present 103` | The water level today. Without it, the valley is dry today. |

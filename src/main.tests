@@ -925,6 +925,21 @@ test "land that no road reaches isn't remainder, and is only paid for in a buyou
   })
 }
 
+const example_lines = "1,Ames,1,2.50\n2,Brook Farm,1,4\n3,Ames,1,1.25\n4,Cole,1,3\n"
+
+// Plot 5 has three cells below the old dam that this one floods, and two are under level 103.
+test "a new dam stands at the present level too" with scenarios {
+  site = "--dam 2,11:7,11 --start 5,8 --present 103"
+  with_example(() => {
+    write_register("{example_lines}5,Dale,1,2\n")
+    run = run_command("schedule heights plots register {site} --levels 106 --cell-area 100")
+    expect run.exit_code == 0 and run.stderr == ""
+    expect run.stdout.lines().last() == "106,5,100,0,2100,no,200.00"
+    expect run_command("map heights {site} --level 106").stdout.lines()[3..6]
+      == [". + ~ X X ~ ~ ~ + ~ # .", ". + ~ ~ ~ ~ ~ ~ ~ ~ # .", ". . + . . + ~ + + + # ."]
+  })
+}
+
 fn write_grid(name: Str, values: [Int], columns: Size) {
   write_file(
     name,
