@@ -940,6 +940,42 @@ test "a new dam stands at the present level too" with scenarios {
   })
 }
 
+fn stray_warning(lines: Str, line: Int, plot: Int) -> Text {
+  "floodledger: warning: the register has {lines} whose plot isn't in the grid. "
+    + "The first is line {line}, for plot {plot}.\n"
+}
+
+test "lines for plots that aren't in the grid are accepted, with one warning" with scenarios {
+  stdout = """
+    level,owner,amount,made up of
+    106,Ames,2125.00,1750.00 for plot 1; 375.00 for plot 3
+    106,Brook Farm,2000.00,2000.00 for plot 2
+    106,Cole,600.00,600.00 for plot 4
+
+    """
+  options = "--levels 106 --present 103 --cell-area 100 --by owner"
+  with_example(() => {
+    write_register("{example_lines}11,Cole,1,2.50\n")
+    expect schedule_with(options)
+      == CommandResult { stdout, stderr: stray_warning("1 line", 6, 11) }
+    write_register("{example_lines}11,Cole,1,2.50\n12,Dale,1,2\n")
+    expect schedule_with(options)
+      == CommandResult { stdout, stderr: stray_warning("2 lines", 6, 11) }
+  })
+}
+
+test "the warning counts each owner of such a plot, and numbers lines as a refusal does"
+    with scenarios {
+  above = "\n5,\"Dale\r\nand Son\",1,2\r,,,\n"
+  below = "{example_lines}-3,Eyre,1,1\n70,Frey,1,1\n"
+  with_example(() => {
+    write_register("{above}70,\"Cole\nand Son\",1,1\n{below}")
+    expect schedule_with("--levels {each(106, 110)}").stderr == stray_warning("3 lines", 6, 70)
+    write_register("{above}70,\"Cole\nand Son\",1\n{below}")
+    expect schedule_with("--levels 106") == refused("register: line 6: it has 3 fields, not 4")
+  })
+}
+
 fn write_grid(name: Str, values: [Int], columns: Size) {
   write_file(
     name,
