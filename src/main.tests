@@ -1087,7 +1087,7 @@ fn prepare_schedule(study: Study, pricing: Pricing) -> Text {
     + if pricing.fencing_cents > 0 { " --fencing {model.money(pricing.fencing_cents)}" } else { "" }
 }
 
-test "each table of a schedule is the model's" (seed: u32) with scenarios {
+test "a schedule's tables and warnings are the model's" (seed: u32) with scenarios {
   study = random_study(seed, has_gaps: each(false, true))
   if not study.site.is_dam.has(true) { return }
   pricing = random_pricing(seed, study, has_fencing: each(false, true))
@@ -1097,6 +1097,7 @@ test "each table of a schedule is the model's" (seed: u32) with scenarios {
     for by in ["plot", "owner", "level"] {
       run = run_command("{command} --by {by}")
       expect run.exit_code == if escapes { 1 } else { 0 }
+      expect run.stderr == model.register_warning(study, pricing)
       expect run.stdout.lines()[1..].map(line => Text(line))
         == pricing.levels.sorted().flat_map(level => {
           rows = model.schedule_rows(Study { ..study, proposed: level }, pricing, by)
@@ -1237,6 +1238,15 @@ test "generated schedules often buy out a fenced plot, both with a top-up and wi
   }
 
   expect topped_up >= 10 and plain >= 10
+}
+
+test "generated registers often have a plot that isn't in the grid, and often don't" {
+  warned = List.filled_by(200, seed => u32(seed)).count(seed => {
+    study = random_study(seed)
+    model.register_warning(study, random_pricing(seed, study)) != ""
+  })
+
+  expect 40 <= warned <= 160
 }
 
 test "generated studies often have a second road that matters, and each kind of cut off land" {

@@ -372,3 +372,12 @@ pub fn schedule_rows(study: Study, pricing: Pricing, by: Str) -> List<Text> {
   ]
   ["{figures.map(figure => "{figure}").join(",")},{money(owed.sum(bill => bill.cents))}"]
 }
+
+// The heading is line 1, and each entry takes one line.
+pub fn register_warning(study: Study, pricing: Pricing) -> Text {
+  first = pricing.entries.find_where(entry => not study.owners.has(entry.plot)) else return ""
+  count = pricing.entries.count(entry => not study.owners.has(entry.plot))
+  "floodledger: warning: the register has {count} {if count == 1 { "line" } else { "lines" }} "
+    + "whose plot isn't in the grid. "
+    + "The first is line {first + 2}, for plot {pricing.entries[first].plot}.\n"
+}

@@ -133,6 +133,9 @@ pub fn random_pricing(seed: u32, study: Study, has_fencing: Bool = false) -> Pri
   }
 
   rng.shuffle(edit entries)
+
+  // No study has plot 99, so only half of the registers keep it.
+  if seed % 2 == 0 { entries.retain(entry => entry.plot != 99) }
   Pricing {
     levels: levels.first_items(rng.between(2, 4)),
     entries,
