@@ -22,6 +22,7 @@ None.
 16. The allowance never changes an area, or which plots are affected or bought out.
 17. Without `--fencing`, or with 0, a plot's amount is just its land's price.
 18. A bought out plot is paid for all its land that's dry today, and never less than if it weren't bought out.
+19. Each warning is given exactly when its condition holds, and changes neither standard output nor the exit code. A refused run gives only its refusal.
 
 ## Other rules
 - Access is a walk over dry cells, through cell edges, to the rim of the grid. If `--access` names the cells where roads come in, only those count.
@@ -52,6 +53,7 @@ None.
 - The register's lines are numbered as in a text editor, counting empty lines and line ends inside quotes. An entry that spans lines is named by its first, and only the first bad entry is named.
 - A rate can't have an exponent, or a fifth decimal place even if that's 0. Rates are compared by value, so 0.5 and 0.50 are the same.
 - Every line of the register is checked, even for a plot that's unaffected or outside the grid.
+- The warning about plots that aren't in the grid counts an entry that spans lines once. It's given even if every level escapes.
 - Land that was already cut off is paid for in full once it floods. While it's dry, it isn't part of the remainder, and only a buyout pays for it.
 - An affected plot with no remainder counts as bought out whenever `--min-remainder` is above 0, and never when it's 0.
 - The fencing allowance counts even for an affected plot that has no remainder to fence.

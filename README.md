@@ -130,6 +130,8 @@ It exits with 0 when it's done, 1 if water escapes at the proposed level or at o
 
 The register is CSV in UTF-8, headed `plot,owner,parts,rate`, with a line for each owner of each plot. Names are compared exactly, once spaces around them are dropped. Owners with `parts` of 1 and 2 hold a third and two thirds. `rate` is the price of one unit of area, with at most four decimal places, and is the same on each of a plot's lines. A bad line, or an owner who's listed twice for a plot, is refused by its line's number.
 
+A register may cover more than the survey. If any of its lines name a plot that's nowhere in the grid, one warning on standard error says how many do, with the first one's line and plot. Check them, since a mistyped plot number drops an owner. **A slip onto a plot that is in the grid isn't caught.**
+
 A plot is affected if it has newly flooded or newly cut off land, and then has to be in the register. Newly flooded land is paid at the rate, and newly cut off land at the percentage of it. The remainder is the plot's dry land that keeps access. A buyout pays the full rate for all of the plot's land that's dry at the present level, even if it's already cut off. Other land earns nothing.
 
 The fencing allowance is added once to each affected plot that isn't bought out, even if its land earns 0.00. Nothing scales it, and it's part of the plot's amount in all three tables.

@@ -16,6 +16,7 @@ import ./register { Register }
 import ./schedule { Candidate }
 import ./schedule_report
 import ./sites { usual_no_data }
+import ./warnings
 import ./water_report
 
 // Finds what a reservoir stores and floods. Rows and columns count from 1 at the top left.
@@ -109,7 +110,20 @@ fn read_flood(heights: cli.File, options: Options) -> Flood {
   Flood(inputs.site(read_grid(heights), options.no_data, options.dams, options.start))
 }
 
+// A command warns once nothing more can be refused, and before it writes, since a reader that
+// closes the pipe ends the program.
+fn warn(message: Str) { io.print_error("floodledger: warning: {message}") }
+
+fn warn_of_stray_lines(holdings: Register, plots: [Int]) {
+  claim warn.calls.size == Int(warnings.has_stray_lines(holdings, plots))
+
+  if warnings.stray_lines(holdings, plots) is some(strays) { warn("{strays}") }
+}
+
 fn run(options: Options, add: fn([u8]) fails io.Error) -> u8 {
+  // A refused run gives only its refusal.
+  claim if fails Refusal(_) { warn never called }
+
   // Each command works on the user's own files and options.
   claim before run_report(flood, owners, used, _) {
     options.command is :report(heights, plots, report)
@@ -288,6 +302,12 @@ fn run_schedule(
       and unit == asked.cell_area
   }
 
+  claim before schedule_report.write(_, _, _, _) {
+    warn_of_stray_lines.calls.size == 1 and any warn_of_stray_lines(checked, surveyed) returned _ {
+      identical(checked, holdings) and surveyed == plots
+    }
+  }
+
   // A higher level never lowers a plot's amount.
   claim before schedule_report.write(used, _, _, _) {
     every below in used {
@@ -332,6 +352,7 @@ fn run_schedule(
     }
   }
 
+  warn_of_stray_lines(holdings, plots)
   schedule_report.write(candidates, asked.by, asked.cell_area, add)
   if candidates.any(candidate => candidate.costing is none) { exit_escapes } else { 0 }
 }

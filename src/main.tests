@@ -608,7 +608,7 @@ test "each owner's shares are added up, in byte order of name" with scenarios {
 
       """
     expect schedule_with("--levels 106,110 --present 103 --cell-area 100 --by owner")
-      == CommandResult { exit_code: 1, stdout }
+      == CommandResult { exit_code: 1, stdout, stderr: stray_warning("1 line", 10, 99) }
   })
 }
 
@@ -973,6 +973,15 @@ test "the warning counts each owner of such a plot, and numbers lines as a refus
     expect schedule_with("--levels {each(106, 110)}").stderr == stray_warning("3 lines", 6, 70)
     write_register("{above}70,\"Cole\nand Son\",1\n{below}")
     expect schedule_with("--levels 106") == refused("register: line 6: it has 3 fields, not 4")
+  })
+}
+
+test "a refused schedule gives no warning about the register" with scenarios {
+  with_example(() => {
+    write_register("11,Ames,1,2.50\n2,Brook Farm,1,4\n3,Ames,1,1.25\n4,Cole,1,3\n")
+    expect schedule_with("--levels 106")
+      == refused("affected plots are missing from the register: 1")
+    expect schedule_with("--levels 101,101") == refused("--levels has 101 twice")
   })
 }
 

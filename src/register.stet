@@ -8,7 +8,7 @@ pub type Parts = Int where it >= 1
 pub data Share { owner: Text, parts: Parts }
 
 // The shares are in the order of their lines, which settles ties when an amount is divided.
-pub data Holding { rate: Rate, shares: List<Share> } where shares.size >= 1
+pub data Holding { rate: Rate, shares: List<Share>, first_line: Int } where shares.size >= 1
 
 // The holdings, by plot number.
 pub type Register = Map<Int, Holding>
@@ -41,7 +41,7 @@ pub fn parse(contents: [u8]) -> Register {
 
       holding.shares.push(share)
     } else {
-      register[plot] = Holding { rate, shares: [share] }
+      register[plot] = Holding { rate, shares: [share], first_line: line }
     }
   }
 

@@ -7,16 +7,17 @@ test "a plot's owners are kept in the order of their lines" {
       Holding {
         rate: 0.5,
         shares: [Share { owner: "Cole", parts: 1 }, Share { owner: "Ames", parts: 2 }],
+        first_line: 2,
       },
     ),
-    (-1, Holding { rate: 0, shares: [Share { owner: "Cole", parts: 3 }] }),
+    (-1, Holding { rate: 0, shares: [Share { owner: "Cole", parts: 3 }], first_line: 3 }),
   ])
 }
 
 test "spaces around a field are dropped, and empty lines are skipped" {
   expect parse(
     "\u{feff}\n\"plot\", owner ,parts,rate \n\n  \n,,,\n 1 , \" de Wit \" ,\"2\", 3 \n\n"
-  ) == with_heading("1,de Wit,2,3")
+  ) == with_heading("\n\n\n\n1,de Wit,2,3")
 }
 
 test "names are compared exactly" {

@@ -59,6 +59,15 @@ expect_exit 0 register --levels 998,999,1001 --min-remainder 21 --fencing 72.01
 grep -qx '999,0,1,0,24,no,75.01' out
 grep -qx '1001,0,9,0,16,yes,99.01' out
 
+# A register for a wider area gives one warning, and the same figures.
+test ! -s err
+mv out expected
+{ cat register; sed '1d; s/^/-1/' register; } > wider
+expect_exit 0 wider --levels 998,999,1001 --min-remainder 21 --fencing 72.01
+diff expected out
+test "$(wc -l < err)" -eq 1
+grep -q 'has 321602 lines .* line 321604, for plot -10\.$' err
+
 # However many plots are missing, the refusal names them all.
 head -n 1 register > empty
 expect_exit 2 empty --levels 998
