@@ -985,6 +985,54 @@ test "a refused schedule gives no warning about the register" with scenarios {
   })
 }
 
+fn road_warning(level: Int) -> Text {
+  "floodledger: warning: level {level} floods every --access cell, "
+    + "so all dry land counts as cut off.\n"
+}
+
+test "a schedule warns of the lowest level that floods every road" with scenarios {
+  stdout = """
+    level,added storage,plots,bought out,newly flooded,newly cut off,amount
+    104,1800,3,0,500,200,2250.00
+    106,7200,5,0,1500,6900,21075.00
+
+    """
+  options = "--present 103 --cell-area 100 --by level"
+  with_example(() => {
+    write_register("{example_lines}5,Dale,1,2\n")
+    expect schedule_with("--levels 104,106 --access 2,3 {options}")
+      == CommandResult { stdout, stderr: road_warning(106) }
+    expect schedule_with("--levels 110,107,104,105 --access 2,3 {options}").stderr
+      == road_warning(105)
+    on_the_rim = schedule_with("--levels 106 --access 1,3 {options}")
+    expect on_the_rim.stdout.ends_with(",4725.00\n") and on_the_rim.stderr == ""
+  })
+}
+
+test "a report and a map warn of a level that floods every road" with scenarios {
+  stdout = """
+    X X X X X X X X X X X X
+    X X + + + X X X X X X X
+    X + ~ + + + + X # X X X
+    X + ~ X X ~ ~ ~ # X X X
+    X + ~ ~ ~ ~ ~ ~ # X X X
+    X X + X X + ~ + # X X X
+    X X + + X X X X # X X X
+    X X X X X X X X X X X X
+
+    ~ already flooded   + newly flooded   ! water escapes   # dam
+    o already cut off   X newly cut off   . other dry land
+
+    """
+  options = "--dam 3,9:7,9 --start 5,8 --present 103 --level 106 --access 2,3 --access 2,4"
+  with_example(() => {
+    expect run_command("map heights {options}")
+      == CommandResult { stdout, stderr: road_warning(106) }
+    report = run_command("report heights plots {options}")
+    expect report.exit_code == 0 and report.stderr == road_warning(106)
+  })
+}
+
 fn write_grid(name: Str, values: [Int], columns: Size) {
   write_file(
     name,
