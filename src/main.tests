@@ -1067,6 +1067,7 @@ fn present_options(study: Study) -> Text {
 }
 
 fn check_report(study: Study, run: CommandResult) {
+  expect run.stderr == model.road_warning(study, [study.proposed])
   expect run.stdout.cut_text("\n\n").0 == model.summary(study).join("\n")
   expect table_rows(run, "Storage by level") == model.storage_rows(study)
   expect table_rows(run, "Hollows, in the order they join") == model.hollow_rows(study)
@@ -1080,6 +1081,7 @@ fn check_report(study: Study, run: CommandResult) {
 }
 
 fn check_map(study: Study, run: CommandResult) {
+  expect run.stderr == model.road_warning(study, [study.proposed])
   expect run.exit_code == if model.stored(study.site, study.proposed) is none { 1 } else { 0 }
   expect run.stdout.cut_text("\n\n").0 == model.map_rows(study).join("\n")
 }
@@ -1154,7 +1156,8 @@ test "a schedule's tables and warnings are the model's" (seed: u32) with scenari
     for by in ["plot", "owner", "level"] {
       run = run_command("{command} --by {by}")
       expect run.exit_code == if escapes { 1 } else { 0 }
-      expect run.stderr == model.register_warning(study, pricing)
+      expect run.stderr
+        == model.register_warning(study, pricing) + model.road_warning(study, pricing.levels)
       expect run.stdout.lines()[1..].map(line => Text(line))
         == pricing.levels.sorted().flat_map(level => {
           rows = model.schedule_rows(Study { ..study, proposed: level }, pricing, by)
@@ -1295,6 +1298,50 @@ test "generated schedules often buy out a fenced plot, both with a top-up and wi
   }
 
   expect topped_up >= 10 and plain >= 10
+}
+
+// The studies above seldom lose every road, so these have their roads on the lowest dry ground.
+fn study_with_low_roads(seed: u32) -> Study {
+  study = random_study(seed, has_gaps: seed % 4 == 0)
+  site = study.site
+  is_wet = model.wet_cells(site, study.present else Int.min_value())
+  dry = List.filled_by(is_wet.size, cell => cell).filter(cell => not is_wet[cell])
+  roads = dry.sorted_by(cell => site.heights[cell]).first_items(1 + Int(seed % 3))
+  Study { ..study, roads: roads.map(cell => Size(cell)) }
+}
+
+test "each command warns exactly when a level that's held floods every road" (seed: u32)
+    with scenarios {
+  study = study_with_low_roads(seed)
+  if not study.site.is_dam.has(true) { return }
+  pricing = random_pricing(seed, study)
+  with_tool(() => {
+    expect run_command(prepare_schedule(study, pricing)).stderr
+      == model.register_warning(study, pricing) + model.road_warning(study, pricing.levels)
+    for command in ["report heights plots", "map heights"] {
+      expect run_command("{command} {site_options(study.site)} {raising_options(study)}").stderr
+        == model.road_warning(study, [study.proposed])
+    }
+  })
+}
+
+test "low roads are often all flooded, both at a level that's held and one that escapes" {
+  var held = 0, escaping = 0, partly = 0
+  for seed in 0..200 {
+    Study { site, proposed, roads, .. } = study_with_low_roads(u32(seed))
+    is_wet = model.wet_cells(site, proposed)
+    flooded = roads.count(road => is_wet[road])
+    if flooded == 0 { continue }
+    if flooded < roads.size {
+      partly += 1
+    } else if model.stored(site, proposed) is none {
+      escaping += 1
+    } else {
+      held += 1
+    }
+  }
+
+  expect held >= 15 and escaping >= 15 and partly >= 15
 }
 
 test "generated registers often have a plot that isn't in the grid, and often don't" {

@@ -381,3 +381,16 @@ pub fn register_warning(study: Study, pricing: Pricing) -> Text {
     + "whose plot isn't in the grid. "
     + "The first is line {first + 2}, for plot {pricing.entries[first].plot}.\n"
 }
+
+pub fn road_warning(study: Study, levels: [Int]) -> Text {
+  if study.roads.is_empty() { return "" }
+  for level in levels.sorted() {
+    is_wet = wet_cells(study.site, level)
+    if study.roads.all(road => is_wet[road]) and stored(study.site, level) is not none {
+      return "floodledger: warning: level {level} floods every --access cell, "
+        + "so all dry land counts as cut off.\n"
+    }
+  }
+
+  ""
+}
