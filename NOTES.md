@@ -39,6 +39,7 @@ None.
 - Each comma or tab ends a cell, and an empty cell is refused, so tabs can't be used to indent or pad a row. Tabs and spaces at the end of a row are ignored.
 - `--level`, each of `--levels` and `--present` have to be above the starting cell, and `--present` can't be above any of the others. It may equal one.
 - The start, the dam's points and the `--access` cells have to be inside the grid. The start can't be on the dam or unsurveyed, and an `--access` cell can't be under water at the present level. One that the raising floods gives no more access.
+- For the warning about flooded roads, the only level of a `report` or a `map` is its `--level`, and not the others in the storage table.
 - A slanting dam takes the nearest cell in each row or column. A tie goes to the higher number, whichever end is given first.
 - Dry land that had no access before the raising is shown as already cut off, and never as newly cut off.
 - A hollow is ground, joined through edges, that's lower than the level at which it joins. That includes ground beside the starting cell and below it. Of equal passes, the one that the flood reaches first is named, and of equal bottoms, the first in reading order.
@@ -58,6 +59,7 @@ None.
 - An affected plot with no remainder counts as bought out whenever `--min-remainder` is above 0, and never when it's 0.
 - The fencing allowance counts even for an affected plot that has no remainder to fence.
 - `--fencing` can't have an exponent, or a third decimal place even if that's 0. One that's above the limit on amounts is refused even if no plot would get it.
+- Warnings come before the output, and the register's before the one about roads. One that can't be written is dropped.
 - A joint owner's share can fall by a cent when the plot's amount rises, because of the rule for leftover cents. That's accepted.
 - A schedule is accepted or refused alike whichever table `--by` chooses.
 - Owners' names are written as they are, even one that a spreadsheet would take for a formula. A schedule's lines end with LF.

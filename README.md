@@ -109,13 +109,15 @@ The heights and the plot numbers are two text files of the same shape. Each line
 
 Only `--dam` and `--access` can be repeated. Any other option is refused if it's given twice, even with the same value.
 
+**Name an `--access` cell that's above every level,** such as where the road meets the rim. If a level floods them all, all dry land counts as cut off, which can multiply the bill. That could be true, so the figures stand, but `report`, `map` and `schedule` give one warning on standard error. It names the lowest such level, of `--level` or `--levels`, that doesn't escape.
+
 The heights are taken to show the lake's bed, so a `--present` at the starting cell's height is refused. If they show its surface, give a `--present` that's one higher. That has two limits: joined shore at the surface's height counts as already flooded, and volumes leave out the water beneath the surface.
 
 A height of -9999 marks an unsurveyed cell, unless the cell is on the dam. It never floods, no water passes through it, and it can't be the start. Otherwise it's ordinary dry land: it counts for its plot, and can be walked on or cut off. It doesn't make the cells beside it points of access. No plot number has a special meaning.
 
 Water escapes when it covers a cell on the rim of the grid, or one that shares an edge with an unsurveyed cell. Such a level is marked `ESCAPES`, and gets no volume and no plot areas.
 
-It exits with 0 when it's done, 1 if water escapes at the proposed level or at one of `--levels`, 2 if the input is refused, 3 if output was lost, and 141 if its reader closed the pipe. A report on 25 million cells took 13 to 23 seconds, depending on the terrain, and about 1.5 GB.
+It exits with 0 when it's done, 1 if water escapes at the proposed level or at one of `--levels`, 2 if the input is refused, 3 if output was lost, and 141 if its reader closed the pipe. A warning changes neither the output nor the exit code, and a refused run gives only its refusal. A report on 25 million cells took 13 to 23 seconds, depending on the terrain, and about 1.5 GB.
 
 ## Compensation
 `schedule` takes `--dam`, `--start`, `--no-data`, `--present`, `--access` and `--cell-area` as `report` does, and these:

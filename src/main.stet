@@ -120,6 +120,21 @@ fn warn_of_stray_lines(holdings: Register, plots: [Int]) {
   if warnings.stray_lines(holdings, plots) is some(strays) { warn("{strays}") }
 }
 
+fn warn_of_flooded_roads(flood: Flood, access: [Position], levels: [Int]) {
+  claim warn.calls.size
+    == Int(levels.any(level => warnings.drowns_the_roads(flood.site, access, level)))
+
+  level = warnings.roadless_level(flood, access, levels) else return
+  warn("level {level} floods every --access cell, so all dry land counts as cut off.")
+}
+
+spec fn has_checked_roads(flood: Flood, access: [Position], levels: [Int]) -> Bool {
+  warn_of_flooded_roads.calls.size == 1
+    and any warn_of_flooded_roads(used, roads, tried) returned _ {
+      used.site == flood.site and roads == access and tried == levels
+    }
+}
+
 fn run(options: Options, add: fn([u8]) fails io.Error) -> u8 {
   // A refused run gives only its refusal.
   claim if fails Refusal(_) { warn never called }
@@ -210,6 +225,8 @@ fn run_report(flood: Flood, plots: [Int], report: Report, add: fn([u8]) fails io
       and unit == report.cell_area
   }
 
+  claim if succeeds { has_checked_roads(flood, report.access, [report.level]) }
+
   // A level that escapes gets no plot areas.
   claim before land_report.write_plots(_, _, _, _) { not flood.site.escapes(report.level) }
   claim before land_report.write_cut_off(_, _, _, _, _) { not flood.site.escapes(report.level) }
@@ -218,6 +235,7 @@ fn run_report(flood: Flood, plots: [Int], report: Report, add: fn([u8]) fails io
   }
 
   raising = inputs.raising(flood, report.present, report.level, report.access)
+  warn_of_flooded_roads(flood, report.access, [report.level])
   area = report.cell_area
   water_report.write_summary(flood, raising, area, add)
   water_report.write_storage(flood, raising, report.step, area, add)
@@ -241,11 +259,13 @@ fn run_map(flood: Flood, drawing: Drawing, add: fn([u8]) fails io.Error) -> u8 {
     are_fates_of(flood, drawing.present, drawing.level, drawing.access, used)
   }
 
+  claim if succeeds { has_checked_roads(flood, drawing.access, [drawing.level]) }
   claim if succeeds {
     result == if flood.site.escapes(drawing.level) { 1 } else { 0 }
   }
 
   raising = inputs.raising(flood, drawing.present, drawing.level, drawing.access)
+  warn_of_flooded_roads(flood, drawing.access, [drawing.level])
   maps.write_fates(flood, land.fates(flood, raising), add)
   if not flood.escapes(raising.proposed) { return 0 }
   add("\nWater escapes at level {raising.proposed}, so more land may flood than is shown.\n")
@@ -302,7 +322,8 @@ fn run_schedule(
       and unit == asked.cell_area
   }
 
-  claim before schedule_report.write(_, _, _, _) {
+  claim if succeeds { has_checked_roads(flood, asked.access, asked.levels.given) }
+  claim if succeeds {
     warn_of_stray_lines.calls.size == 1 and any warn_of_stray_lines(checked, surveyed) returned _ {
       identical(checked, holdings) and surveyed == plots
     }
@@ -353,6 +374,7 @@ fn run_schedule(
   }
 
   warn_of_stray_lines(holdings, plots)
+  warn_of_flooded_roads(flood, asked.access, asked.levels.given)
   schedule_report.write(candidates, asked.by, asked.cell_area, add)
   if candidates.any(candidate => candidate.costing is none) { exit_escapes } else { 0 }
 }

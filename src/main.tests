@@ -1033,6 +1033,38 @@ test "a report and a map warn of a level that floods every road" with scenarios 
   })
 }
 
+test "there's no warning while a road stays dry, or for a level that escapes" with scenarios {
+  command = each(
+    "report heights plots --level",
+    "map heights --level",
+    "schedule heights plots register --levels",
+  )
+  with_example(() => {
+    for (options, exit_code) in [
+      ("104 --access 2,3", 0),
+      ("106 --access 2,3 --access 1,3", 0),
+      ("110 --access 2,3", 1),
+      ("200", 1),
+    ] {
+      run = run_command("{command} {options} --dam 3,9:7,9 --start 5,8 --present 103")
+      expect run.exit_code == exit_code and run.stderr == ""
+    }
+  })
+}
+
+test "a schedule can give both warnings, but neither if it's refused" with scenarios {
+  options = "--levels 106 --present 103 --access 2,3 --by {each("plot", "owner", "level")}"
+  with_example(() => {
+    write_register("{example_lines}5,Dale,1,2\n11,Cole,1,2.50\n")
+    expect schedule_with(options).stderr == stray_warning("1 line", 7, 11) + road_warning(106)
+    expect schedule_with("{options} --fencing 40000000000000000") == refused(
+      "the amounts at level 106 come to more than 92233720368547758.07, which is too large to keep exact"
+    )
+    write_register("{example_lines}11,Cole,1,2.50\n")
+    expect schedule_with(options) == refused("affected plots are missing from the register: 5")
+  })
+}
+
 fn write_grid(name: Str, values: [Int], columns: Size) {
   write_file(
     name,

@@ -1,5 +1,8 @@
 // Finds input that's accepted, since it could be meant, but that may be a costly slip.
+import ./flood { Flood }
+import ./grid { Position }
 import ./register { Register }
+import ./sites { Site }
 
 // The register's lines whose plot is nowhere in the grid: how many, and the first of them.
 pub data StrayLines { count: Int, line: Int, plot: Int }
@@ -34,4 +37,29 @@ pub fn stray_lines(register: Register, plots: [Int]) -> StrayLines? {
     line: register[first].first_line,
     plot: first,
   }
+}
+
+pub spec fn drowns_the_roads(site: Site, access: [Position], level: Int) -> Bool {
+  not access.is_empty() and not site.escapes(level) and every road in access {
+    site.shape.has(road) and site.floods(site.shape.cell_at(road), level)
+  }
+}
+
+// Returns the lowest of the levels that floods every road, and doesn't escape.
+pub fn roadless_level(flood: Flood, access: [Position], levels: [Int]) -> Int? {
+  require every road in access { flood.site.shape.has(road) }
+  claim (result is not none) == any level in levels { drowns_the_roads(flood.site, access, level) }
+  claim if result is some(lowest) {
+    levels.has(lowest) and drowns_the_roads(flood.site, access, lowest) and every level in levels {
+      level >= lowest or not drowns_the_roads(flood.site, access, level)
+    }
+  }
+
+  if access.is_empty() { return none }
+  shape = flood.site.shape
+  lowest =
+    try levels.filter(level => access.all(road => flood.covers(shape.cell_at(road), level))).min()
+
+  // If that level escapes, so does every higher one.
+  if flood.escapes(lowest) { none } else { lowest }
 }

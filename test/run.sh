@@ -29,6 +29,17 @@ expect_text err 'no such file or folder'
 expect_exit 0 "$PROGRAM" --help
 expect_text out usage
 
+# A warning that can't be written changes neither the output nor the exit code.
+printf '9 9 9 9\n9 0 1 9\n9 9 9 9\n' > pond
+drowned='"$PROGRAM" map pond --dam 1,1 --start 2,2 --level 2 --access 2,3'
+expect_exit 0 sh -c "$drowned"
+expect_text err 'level 2 floods every --access cell'
+mv out expected
+if [ -w /dev/full ]; then
+  expect_exit 0 sh -c "$drowned 2> /dev/full"
+  diff expected out
+fi
+
 # Output that can't be written must not pass for a finished run.
 if [ -w /dev/full ]; then
   expect_exit 3 sh -c '"$PROGRAM" joins in --dam 1,4 --start 1,1 > /dev/full'
