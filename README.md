@@ -190,13 +190,18 @@ The proofs begin once the files and options have been read, and end before anyth
 - A plot's amount is divided so that each owner's share is less than a cent from their exact share. The table by owner adds up to each plot's amount, and to the level's. That it gives each owner their own share is only tested.
 - A plot that's paid at one level of a schedule is paid at least as much at each higher one that doesn't escape. That holds with any allowance, and also between runs that differ only in `--levels`. But a joint owner's share of a plot can fall by a cent.
 
+**The warnings**
+- A `schedule` that finishes has warned once about the register exactly when it has a plot that's nowhere in the grid. The count is of those plots' owners, and the plot that's found has the earliest line.
+- A `report`, `map` or `schedule` that finishes has warned once about roads exactly when you gave `--access`, and one of your levels floods every such cell without escaping. The level that's found is the lowest of those.
+- A run that's refused gives neither warning.
+
 **Only tested**
 - In a schedule: who gets the leftover cents, the order of the owners, and the counts and areas in a level's row.
 - That a schedule is only refused for the reasons above.
 - Reading the files and options, refusing a repeated option, the wording of refusals, that a refusal gives no output, and exit codes other than 0 and 1.
 - The ties: which of a hollow's equal passes is named, including that it's on the side that the water comes from, the order of hollows that join at one level, and which of equally low cells is named for an escape.
-- That each table is printed, with the right figures in its rows, which levels `--step` lists, multiplying areas and volumes by the cell's area, the warning from `joins`, and all other printing.
+- That each table is printed, with the right figures in its rows, which levels `--step` lists, multiplying areas and volumes by the cell's area, the words and figures that a warning prints, the register's line numbers, the warning from `joins`, and all other printing.
 
-On generated terrain, with several roads and with gaps in the survey, every row that the four commands print is compared with a slow model. The built program is compared with formulas on three grids of four million cells, one of them with a quarter of a million hollows and as many islands, and one with 160,000 plots.
+On generated terrain, with several roads and with gaps in the survey, every row that the four commands print, and each warning about the register or roads, is compared with a slow model. The built program is compared with formulas on three grids of four million cells, one of them with a quarter of a million hollows and as many islands, and one with 160,000 plots.
 
 **Checked at run time:** indexes, overflow and the sizes of lists, so a bug there would stop the program. The proofs are about runs that don't stop that way. The flood and the search for joined cells are proved to end.

@@ -1,5 +1,7 @@
 # Reviews
 
+The owner has since settled cases 1, 2, 6, 7 and 8, and README.md has the rules. It now gives case 3, land under a dam, as a limit.
+
 ## 2027-01-08, at fc1dc1c
 **No bug found.**
 
