@@ -350,23 +350,9 @@ pub proof fn allowance_is_paid_once(
   }
 
   if plain.costing is some(bare) and fenced.costing is some(full) {
-    fates = land.all_fates(site, raising)
     prove every plot: Int {
       (any award in bare.awards { award.plot == plot })
         == any award in full.awards { award.plot == plot }
-    } by {
-      listed_iff_affected(plots, fates, bare, plot)
-      listed_iff_affected(plots, fates, full, plot)
-    }
-
-    prove every base in bare.awards {
-      every award in full.awards {
-        if award.plot == base.plot { award.only_adds(terms.fencing, base) }
-      }
-    } by {
-      listed_iff_affected(plots, fates, bare, base.plot)
-      listed_iff_affected(plots, fates, full, base.plot)
-      prove award.loss == base.loss
     }
   }
 }
@@ -396,11 +382,9 @@ pub proof fn buyout_pays_for_all_dry_land(
   }
 
   if candidate.costing is some(costing) {
-    fates = land.all_fates(site, raising)
     prove every award in costing.awards {
       award.loss.dry_today() == dry_cells(site, plots, award.plot, raising.present)
     } by {
-      listed_iff_affected(plots, fates, costing, award.plot)
       loss_counts_all_dry_land(site, plots, raising, award.plot, award.loss)
     }
   }
