@@ -142,7 +142,7 @@ A bought out plot gets the greater of its buyout and what it would get at that l
 
 So a buyout can exceed the three areas in its row times the rate, in two ways:
 - **It pays for dry land that's already cut off,** which isn't remainder and has no column. `report` lists it. In the example, with `--present 104 --levels 106 --cell-area 100 --min-remainder 1000`, plot 1's row shows 1300 at a rate of 2.50. It gets 3500.00, with 250.00 for its 100 on an old island.
-- **It's topped up to the lost land and the allowance.** With `--present 103 --levels 105 --cell-area 100 --min-remainder 1000 --fencing 3500`, plot 1's buyout is 4000.00. It gets 5250.00, which is 1750.00 for its lost land and the allowance of 3500.00.
+- **It's topped up to what the plot would get without it.** With `--present 103 --levels 105 --cell-area 100 --min-remainder 1000 --fencing 3500`, plot 1's buyout is 4000.00. It gets 5250.00, which is the allowance plus 1750.00 for its newly flooded and newly cut off land.
 
 A plot's amount is rounded once, to the cent, with halves going up. Its owners share the land's price and the allowance as one sum. Each owner's share is rounded down, and the leftover cents go one each to those who lost the largest fractions, with ties going to the earlier line. A level that escapes has one row, marked `ESCAPES`, and affects no plot. A refusal gives no output.
 
@@ -185,7 +185,7 @@ The proofs begin once the files and options have been read, and end before anyth
 **The schedule**
 - It has each of your levels, lowest first, worked out from your present level, roads, plots, register and terms. One that finishes gives exit code 1 exactly when a level escapes, and a level is left unpriced exactly when it escapes.
 - At any other level, each affected plot is listed once, by number, and no other is. Its newly flooded and newly cut off cells are those of its account in `report`, and its remainder is its dry cells that keep access, including any under the dam. The added storage is the level's volume less the present level's.
-- An affected plot is bought out exactly when its remainder is below the minimum. Its amount is the lost land's exact price, rounded once with halves going up, plus the fencing allowance. If it's bought out, it gets the greater of that and the full price of all its cells that are dry at the present level, so never less than if nothing were bought out.
+- An affected plot is bought out exactly when its remainder is below the minimum. Its amount is the exact price of its newly flooded and newly cut off land, rounded once with halves going up, plus the fencing allowance. If it's bought out, it gets the greater of that and the full price of all its cells that are dry at the present level, so never less than if nothing were bought out.
 - The allowance changes no plot's areas, nor which plots are affected or bought out. Between them, a plot's owners get exactly one allowance more than without it, or from nothing to one allowance more if it's bought out.
 - A plot's amount is divided so that each owner's share is less than a cent from their exact share. The table by owner adds up to each plot's amount, and to the level's. That it gives each owner their own share is only tested.
 - A plot that's paid at one level of a schedule is paid at least as much at each higher one that doesn't escape. That holds with any allowance, and also between runs that differ only in `--levels`. But a joint owner's share of a plot can fall by a cent.
