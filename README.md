@@ -98,10 +98,10 @@ The heights and the plot numbers are two text files of the same shape. Each line
 
 | Option | Meaning |
 |-|-|
-| `--dam 3,9:7,9` | The dam's two ends. Add points for bends, and repeat the option for another dam. Water never tops a dam, and every dam is a path. **Every dam stands at the present level too:** see the limit at the top. |
+| `--dam 3,9:7,9` | The dam's two ends. Add points for bends, and repeat the option for another dam. Water can go round a dam but never over it, and every dam is a path. **Every dam stands at the present level too:** see the limit at the top. |
 | `--start 5,8` | A cell in the reservoir. Choose its lowest, since the storage table begins above this cell's height. |
 | `--level 106` | The proposed water level. Only ground below it can flood. |
-| `--present 103` | The water level today. Without it, the valley is dry today. |
+| `--present 103` | The water level today, from which "newly" is measured. Without it, the valley is dry today. |
 | `--access 1,7` | A cell where a road comes in, which can be repeated. Land has access if it can be reached from one over dry cells, through their edges or between dam cells that touch at a corner. Without it, the whole rim of the grid gives access. |
 | `--cell-area 100` | The area of one cell, or 1. With square metres here and heights in metres, volumes are in cubic metres. |
 | `--step 5` | List the storage only at multiples of this, and at the present and proposed levels. |
@@ -117,7 +117,7 @@ A height of -9999 marks an unsurveyed cell, unless the cell is on the dam. It ne
 
 Water escapes when it covers a cell on the rim of the grid, or one that shares an edge with an unsurveyed cell. Such a level is marked `ESCAPES`, and gets no volume and no plot areas.
 
-It exits with 0 when it's done, 1 if water escapes at the proposed level or at one of `--levels`, 2 if the input is refused, 3 if output was lost, and 141 if its reader closed the pipe. A warning changes neither the output nor the exit code, and a refused run gives only its refusal. A report on 25 million cells took 13 to 23 seconds, depending on the terrain, and about 1.5 GB.
+It exits with 0 when it's done, 1 if water escapes at the proposed level or at one of `--levels`, 2 if the input is refused, 3 if output was lost, and 141 if its reader closed the pipe. A warning changes neither the output nor the exit code, even if it has to be dropped because it can't be written, and a refused run gives only its refusal. A report on 25 million cells took 13 to 23 seconds, depending on the terrain, and about 1.5 GB.
 
 ## Compensation
 `schedule` takes `--dam`, `--start`, `--no-data`, `--present`, `--access` and `--cell-area` as `report` does, and these:
@@ -180,7 +180,7 @@ The proofs begin once the files and options have been read, and end before anyth
 - A cell is newly cut off exactly when it stays dry, had a dry path from a point of access, and no longer has one. Raising the water never gives land access.
 - A path goes through cell edges, and through a corner only between two dam cells. Land with a dry path from a point of access is never called cut off, and a dam cell has access if it touches another dam cell that does.
 - Every plot has an account, which counts just its own cells, and its flooded and dry cells add up to its total. The `all` row counts the whole grid in the same way.
-- Each piece is one whole stretch of newly cut off land, joined as a path is, named by its first cell, with each plot's exact share. The pieces add up to each plot's `newly cut off`.
+- Each piece is one whole stretch of newly cut off land, joined as a path is, named by its first cell in reading order, with each plot's exact share. The pieces add up to each plot's `newly cut off`.
 
 **The schedule**
 - It has each of your levels, lowest first, worked out from your present level, roads, plots, register and terms. One that finishes gives exit code 1 exactly when a level escapes, and a level is left unpriced exactly when it escapes.

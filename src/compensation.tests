@@ -57,7 +57,7 @@ test "leftover cents go to the largest fractions, and then to the earlier lines"
   expect cents_for(0, [1, 2]) == [0, 0]
 }
 
-// NOTES.md records that this is accepted.
+// This follows from the rule for leftover cents, and README.md says that it can happen.
 test "an owner can lose a leftover cent when the plot's amount rises" {
   expect cents_for(3, [1, 3, 3]) == [1, 1, 1]
   expect cents_for(4, [1, 3, 3]) == [0, 2, 2]

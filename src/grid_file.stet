@@ -53,7 +53,8 @@ fn parse_row(line: [u8], row: Int) -> List<Int> {
   cells
 }
 
-// Spaces may pad a row, but each comma or tab ends a field, even an empty one.
+// If a row has commas, only they end its fields, which spaces or tabs may pad. Otherwise spaces
+// separate fields too, and each tab ends one. Empty fields are kept, so that they're refused.
 fn split_fields(padded_line: [u8]) -> List<[u8]> {
   line = padded_line.trim_end()
   if line.has(',') { return line.split(',').list() }

@@ -1,4 +1,5 @@
-// A slow, plain model, written from the rules in NOTES.md. It calls none of the program's code.
+// A slow, plain model, written from the rules in README.md and NOTES.md. It calls none of the
+// program's code.
 import ./samples { Pricing, Study }
 import ./sites { Site }
 
