@@ -4,41 +4,17 @@ import server/scenarios { CommandResult, run_command, start_command, write_file 
 import ./model
 import ./samples { Pricing, Study, random_pricing, random_study }
 import ./sites { Site }
-
-// A river runs east along row 4, past a hill at 3,3. There's a hollow at 6,2, behind a pass at 5,2.
-const heights = """
-  19 19 19 19 19 19
-  19 11 13 11 19 19
-  19 11 17 11 19 19
-  19 11 10 10  9  8
-  19 14 19 19 19 19
-  18 12 12 19 19 19
-  19 19 19 19 19 19
-  """
-
-const plots = """
-  30 30 30 4 4 4
-  30 30 30 4 4 4
-  30 30 30 4 4 4
-  30 30 30 4 4 4
-  12 12 12 12 5 5
-  12 12 12 12 5 5
-  12 12 12 12 5 5
-  """
-
-const valley = "--dam 3,5:5,5 --start 4,4"
-
-fn with_tool(scene: fn()) {
-  scenarios.run(main, autostart: false, files: [("heights", heights), ("plots", plots)], scene)
+import ./end_to_end/fixtures {
+  example, example_lines, example_plots, example_terms, schedule_with, valley, valley_heights,
+  with_example, with_valley, write_register,
+}
+import ./end_to_end/output {
+  escape_warning, plot_heading, refused, refused_as_too_large, road_warning, section, single_spaced,
+  stray_warning, table_rows,
 }
 
-fn refused(message: Str) -> CommandResult {
-  CommandResult { exit_code: 2, stderr: "floodledger: {message}\n" }
-}
-
-fn escape_warning(level: Int, position: Str) -> Text {
-  "Above level {level}, water escapes the surveyed grid at {position}.\n"
-    + "Higher levels only count paths inside the grid.\n"
+pub fn with_tool(files: [(Str, [u8])], scene: fn()) {
+  scenarios.run(main, autostart: false, files: files, scene)
 }
 
 test "joins prints each cell's level" with scenarios {
@@ -52,14 +28,14 @@ test "joins prints each cell's level" with scenarios {
     19 19 19 19 19 19
 
     """
-  with_tool(() => {
+  with_valley(() => {
     expect run_command("joins heights {valley}")
       == CommandResult { stdout, stderr: escape_warning(18, "6,1") }
   })
 }
 
 test "joins marks land that the dam shuts off" with scenarios {
-  with_tool(() => {
+  with_valley(() => {
     write_file("strip", "-5 3 0 0")
     expect run_command("joins strip --dam 1,3 --start 1,1")
       == CommandResult { stdout: "-5  3  #  -\n", stderr: escape_warning(-5, "1,1") }
@@ -67,15 +43,15 @@ test "joins marks land that the dam shuts off" with scenarios {
 }
 
 test "joins flags water that goes round a short dam" with scenarios {
-  with_tool(() => {
-    write_file("heights", heights.replace("17 11 19 19", "17 11 12 12"))
+  with_valley(() => {
+    write_file("heights", valley_heights.replace("17 11 19 19", "17 11 12 12"))
     run = run_command("joins heights --dam 4,5:5,5 --start 4,4")
     expect run.stderr.contains("Above level 12, water escapes the surveyed grid at 4,6.")
   })
 }
 
 test "joins gives no warning if the dam encloses the water" with scenarios {
-  with_tool(() => {
+  with_valley(() => {
     write_file("pond", "0 0 0\n".repeat(3))
     expect run_command("joins pond --dam 1,2:2,3:3,2:2,1 --start 2,2")
       == CommandResult { stdout: "- # -\n# 0 #\n- # -\n" }
@@ -83,7 +59,7 @@ test "joins gives no warning if the dam encloses the water" with scenarios {
 }
 
 test "a bad site is refused" with scenarios {
-  with_tool(() => {
+  with_valley(() => {
     write_file("uneven", "1 2\n3")
     write_file("fraction", "1 2 3.5\n4 5 6")
     write_file("blank", "\n")
@@ -107,7 +83,7 @@ test "a bad site is refused" with scenarios {
 test "a repeated option is refused, even with equal values" with scenarios {
   report = "report heights plots {valley} --present 12 --level 15 --cell-area 2 --step 3"
   map = "map heights {valley} --present 12 --level 15"
-  with_tool(() => {
+  with_valley(() => {
     for (command, option) in [
       ("{report} --level 16", "--level"),
       ("{report} --level=15", "--level"),
@@ -127,14 +103,8 @@ test "a repeated option is refused, even with equal values" with scenarios {
   })
 }
 
-// One of the report's parts, without its title.
-fn section(run: CommandResult, title: Str) -> Text {
-  (_, some(rest)) = run.stdout.cut_text("\n{title}\n") else panic("the report has that part")
-  rest.cut_text("\n\n").0.trim_end()
-}
-
 test "storage jumps when a hollow joins" with scenarios {
-  with_tool(() => {
+  with_valley(() => {
     run = run_command("report heights plots {valley} --present 12 --level 15 --cell-area 2.5")
     expect run.exit_code == 0
     expect section(run, "Storage by level") == """
@@ -153,7 +123,7 @@ test "storage jumps when a hollow joins" with scenarios {
 }
 
 test "levels that escape are flagged, and have no volume" with scenarios {
-  with_tool(() => {
+  with_valley(() => {
     run = run_command("report heights plots {valley} --present 17 --level 21 --step 2")
     expect run.exit_code == 1
     expect run.stdout.contains("Above level 18, water escapes the surveyed grid at 6,1.")
@@ -172,8 +142,8 @@ test "levels that escape are flagged, and have no volume" with scenarios {
 }
 
 test "levels may span all 64 bits" with scenarios {
-  with_tool(() => {
-    write_file("heights", heights.replace("10 10", "10 {Int.min_value()}"))
+  with_valley(() => {
+    write_file("heights", valley_heights.replace("10 10", "10 {Int.min_value()}"))
     top = Int.max_value()
     run = run_command(
       "report heights plots --dam 3,4:4,5:5,4:4,3 --start 4,4 --level {top} --step {top}"
@@ -189,7 +159,7 @@ test "levels may span all 64 bits" with scenarios {
 }
 
 test "levels that make no raising are refused" with scenarios {
-  with_tool(() => {
+  with_valley(() => {
     report = "report heights plots {valley}"
     too_low = "doesn't cover the starting cell, whose height is 10"
     expect run_command("{report} --level 10") == refused("--level 10 {too_low}")
@@ -204,7 +174,7 @@ test "levels that make no raising are refused" with scenarios {
 
 test "a present level at the start's height is refused, with advice about the lake's surface"
     with scenarios {
-  with_tool(() => {
+  with_valley(() => {
     command = "{each("report heights plots", "map heights")} {valley}"
     reason = "doesn't cover the starting cell, whose height is 10. "
       + "If the heights show the lake's surface, --present should be one higher"
@@ -215,7 +185,7 @@ test "a present level at the start's height is refused, with advice about the la
 }
 
 test "each plot has an account, and the hill is cut off" with scenarios {
-  with_tool(() => {
+  with_valley(() => {
     run = run_command("report heights plots {valley} --present 12 --level 15 --cell-area 100")
     expect section(run, "Area of each plot") == """
       plot  total  flooded   dry  newly flooded  newly cut off  already cut off
@@ -233,7 +203,7 @@ test "each plot has an account, and the hill is cut off" with scenarios {
 }
 
 test "drowning the only road cuts off all the land" with scenarios {
-  with_tool(() => {
+  with_valley(() => {
     run = run_command("report heights plots {valley} --level 15 --access 5,2")
     expect run.stdout.starts_with("Present level: none\nProposed level: 15\nArea of one cell: 1\n")
     expect section(run, "Dry land newly cut off from access") == """
@@ -245,7 +215,7 @@ test "drowning the only road cuts off all the land" with scenarios {
 }
 
 test "land that a second road serves isn't cut off" with scenarios {
-  with_tool(() => {
+  with_valley(() => {
     roads = each("--access 5,2 --access 1,1", "--access 1,1 --access 5,2")
     run = run_command("report heights plots {valley} --level 15 {roads}")
     expect section(run, "Dry land newly cut off from access") == """
@@ -256,7 +226,7 @@ test "land that a second road serves isn't cut off" with scenarios {
 }
 
 test "an old island is in no piece of newly cut off land" with scenarios {
-  with_tool(() => {
+  with_valley(() => {
     run = run_command("report heights plots {valley} --present 15 --level 16")
     expect table_rows(run, "Area of each plot").last() == "all 42 11 31 0 0 1"
     expect section(run, "Dry land newly cut off from access") == "none"
@@ -264,7 +234,7 @@ test "an old island is in no piece of newly cut off land" with scenarios {
 }
 
 test "plots and roads have to fit the site" with scenarios {
-  with_tool(() => {
+  with_valley(() => {
     report = "report heights plots {valley} --present 12 --level 15"
     expect run_command("{report} --access 2,2") == refused("--access 2,2 is already under water")
     expect run_command("{report} --access 1,1 --access 2,2")
@@ -294,7 +264,7 @@ test "the map shows each cell's fate" with scenarios {
     o already cut off   X newly cut off   . other dry land
 
     """
-  with_tool(() => {
+  with_valley(() => {
     expect run_command("map heights {valley} --present 12 --level 15") == CommandResult { stdout }
     expect run_command("map heights {valley} --present 15 --level 16").stdout.lines()[2]
       == ". ~ o ~ # ."
@@ -302,7 +272,7 @@ test "the map shows each cell's fate" with scenarios {
 }
 
 test "the map takes its access from the roads" with scenarios {
-  with_tool(() => {
+  with_valley(() => {
     map = "map heights {valley} --present 12 --level 15"
     expect run_command("{map} --access 5,2").stdout.lines()[2] == "X ~ X ~ # X"
     expect run_command("{map} --access 5,2 --access 3,3").stdout.lines()[2] == "X ~ . ~ # X"
@@ -319,7 +289,7 @@ fn write_basin_with_hill() {
 }
 
 test "a hill keeps its access along a dam, straight or slanting" with scenarios {
-  with_tool(() => {
+  with_valley(() => {
     write_basin_with_hill()
     for dams in ["1,5:5,5", "1,1:5,5", "1,9:5,5", "1,1:2,2 --dam 3,3:5,5"] {
       run = run_command("report heights plots --dam {dams} --start 7,2 --level 5")
@@ -342,7 +312,7 @@ test "a hill keeps its access along a dam, straight or slanting" with scenarios 
 }
 
 test "a slanting dam and the hill that it leads to are one piece of cut off land" with scenarios {
-  with_tool(() => {
+  with_valley(() => {
     write_basin_with_hill()
     run = run_command("report heights plots --dam 3,3:5,5 --start 7,2 --level 2")
     expect table_rows(run, "Area of each plot")
@@ -353,7 +323,7 @@ test "a slanting dam and the hill that it leads to are one piece of cut off land
 }
 
 test "a hill that only touches a dam at a corner is cut off" with scenarios {
-  with_tool(() => {
+  with_valley(() => {
     write_basin_with_hill()
     run = run_command("report heights plots --dam 1,1:4,4 --start 7,2 --level 5")
     expect table_rows(run, "Dry land newly cut off from access") == ["5,5 4 4 of plot 2"]
@@ -361,7 +331,7 @@ test "a hill that only touches a dam at a corner is cut off" with scenarios {
 }
 
 test "a dam is drawn as dam even where it's cut off" with scenarios {
-  with_tool(() => {
+  with_valley(() => {
     write_file("heights", "9 9 9 9 9\n" + "9 0 0 0 9\n".repeat(3) + "9 9 9 9 9\n")
     write_file("plots", "1 1 1 1 1\n".repeat(5))
     options = "--dam 3,3 --start 4,2 --level 5"
@@ -372,7 +342,7 @@ test "a dam is drawn as dam even where it's cut off" with scenarios {
 }
 
 test "the map shows where water escapes" with scenarios {
-  with_tool(() => {
+  with_valley(() => {
     run = run_command("map heights {valley} --present 15 --level 19")
     expect run.exit_code == 1
     lines = run.stdout.lines()
@@ -412,7 +382,7 @@ test "a level whose water is beside an unsurveyed cell is flagged" with scenario
     No plot areas are given, since water escapes at level 5.
 
     """
-  with_tool(() => {
+  with_valley(() => {
     write_gorge("9 7 -9999 3 1 1 0")
     expect run_command("report heights plots {gorge} --level 5")
       == CommandResult { exit_code: 1, stdout }
@@ -420,7 +390,7 @@ test "a level whose water is beside an unsurveyed cell is flagged" with scenario
 }
 
 test "an unsurveyed cell counts as dry land, and on the dam it causes no escape" with scenarios {
-  with_tool(() => {
+  with_valley(() => {
     write_gorge("9 -9999 5 3 1 -9999 0", top_left: -9999)
     run = run_command("report heights plots {gorge} --present 3 --level 5")
     expect run.exit_code == 0
@@ -435,7 +405,7 @@ test "an unsurveyed cell counts as dry land, and on the dam it causes no escape"
 }
 
 test "the map shows an escape beside an unsurveyed cell" with scenarios {
-  with_tool(() => {
+  with_valley(() => {
     (mark, option) = each((-9999, ""), (32767, " --no-data 32767"))
     write_gorge("9 7 {mark} 3 1 1 0")
     run = run_command("map heights {gorge} --present 3 --level 5{option}")
@@ -453,7 +423,7 @@ test "joins marks an unsurveyed cell, unless it's on the dam" with scenarios {
     9 9 9 9 9 9 9
 
     """
-  with_tool(() => {
+  with_valley(() => {
     write_gorge("9 7 -9999 3 1 -9999 0")
     expect run_command("joins heights {gorge}")
       == CommandResult { stdout, stderr: escape_warning(3, "3,4") }
@@ -461,7 +431,7 @@ test "joins marks an unsurveyed cell, unless it's on the dam" with scenarios {
 }
 
 test "a start on an unsurveyed cell is refused" with scenarios {
-  with_tool(() => {
+  with_valley(() => {
     write_gorge("9 7 5 3 -9999 -9999 0")
     command = each("report heights plots --level 5", "map heights --level 5", "joins heights")
     expect run_command("{command} {gorge}")
@@ -472,7 +442,7 @@ test "a start on an unsurveyed cell is refused" with scenarios {
 }
 
 test "with another mark for gaps, -9999 is an ordinary height" with scenarios {
-  with_tool(() => {
+  with_valley(() => {
     write_gorge("9 7 -9999 3 1 1 0")
     run = run_command("report heights plots {gorge} --level 4 --no-data 32767")
     expect run.exit_code == 0
@@ -481,7 +451,7 @@ test "with another mark for gaps, -9999 is an ordinary height" with scenarios {
 }
 
 test "the mark for gaps is an ordinary plot number" with scenarios {
-  with_tool(() => {
+  with_valley(() => {
     write_gorge("9 7 5 3 1 1 0")
     write_file("plots", "-9999 -9999 -9999 -9999 77 77 77\n".repeat(5))
     run = run_command("report heights plots {gorge} --level 5{each("", " --no-data 77")}")
@@ -489,28 +459,6 @@ test "the mark for gaps is an ordinary plot number" with scenarios {
       == ["-9999 20 3 17 3 0 0", "77 15 3 12 3 0 0", "all 35 6 29 6 0 0"]
   })
 }
-
-// The cases for the schedule use README.md's example.
-const example_heights: [u8] = embed "../example/heights.txt"
-const example_plots: [u8] = embed "../example/plots.txt"
-const example_register: [u8] = embed "../example/register.csv"
-
-fn with_example(scene: fn()) {
-  with_tool(() => {
-    write_file("heights", example_heights)
-    write_file("plots", example_plots)
-    write_file("register", example_register)
-    scene()
-  })
-}
-
-fn write_register(lines: Str) { write_file("register", "plot,owner,parts,rate\n{lines}") }
-
-fn schedule_with(options: Str) -> CommandResult {
-  run_command("schedule heights plots register --dam 3,9:7,9 --start 5,8 {options}")
-}
-
-const plot_heading = "level,plot,newly flooded,newly cut off,remainder,bought out,amount"
 
 test "a schedule lists its levels rising, each measured from the present level" with scenarios {
   with_example(() => {
@@ -690,16 +638,11 @@ test "a plot's amount or a level's total that's too large is refused" with scena
   with_example(() => {
     // At 101 only plot 4 is affected, and at 102 plot 2 is as well.
     write_register("2,Ames,1,1\n4,Cole,1,922337203685477.5807\n")
-    too_large = "come to more than 92233720368547758.07, which is too large to keep exact"
     expect schedule_with("--levels 101 --cell-area 50").stdout.ends_with(",92233720368547758.07\n")
-    expect schedule_with("--levels 101 --cell-area 51")
-      == refused("the amounts at level 101 {too_large}")
-    expect schedule_with("--levels 101,102 --cell-area 50")
-      == refused("the amounts at level 102 {too_large}")
+    expect schedule_with("--levels 101 --cell-area 51") == refused_as_too_large(101)
+    expect schedule_with("--levels 101,102 --cell-area 50") == refused_as_too_large(102)
   })
 }
-
-const example_terms = "--present 103 --cell-area 100 --cut-off-percent 50"
 
 test "each affected plot gets the fencing allowance, unless its buyout is more" with scenarios {
   (minimum, first_plot) = each(("", "no,1775.00"), (" --min-remainder 1000", "yes,4000.00"))
@@ -804,7 +747,7 @@ test "an allowance that isn't a plain sum of money is refused" with scenarios {
 }
 
 test "only a schedule takes an allowance" with scenarios {
-  with_tool(() => {
+  with_valley(() => {
     for command in ["report heights plots --level 15", "map heights --level 15", "joins heights"] {
       run = run_command("{command} {valley} --fencing 150")
       expect run.exit_code == 2 and run.stdout == "" and run.stderr.contains("--fencing")
@@ -813,10 +756,9 @@ test "only a schedule takes an allowance" with scenarios {
 }
 
 test "allowances that make a level's total too large are refused" with scenarios {
-  too_large = "come to more than 92233720368547758.07, which is too large to keep exact"
   with_example(() => {
     expect schedule_with("--levels 104 --present 103 --cell-area 100 --fencing 40000000000000000")
-      == refused("the amounts at level 104 {too_large}")
+      == refused_as_too_large(104)
   })
 }
 
@@ -925,8 +867,6 @@ test "land that no road reaches isn't remainder, and is only paid for in a buyou
   })
 }
 
-const example_lines = "1,Ames,1,2.50\n2,Brook Farm,1,4\n3,Ames,1,1.25\n4,Cole,1,3\n"
-
 // Plot 5 has three cells below the old dam that this one floods, and two are under level 103.
 test "a new dam stands at the present level too" with scenarios {
   site = "--dam 2,11:7,11 --start 5,8 --present 103"
@@ -938,11 +878,6 @@ test "a new dam stands at the present level too" with scenarios {
     expect run_command("map heights {site} --level 106").stdout.lines()[3..6]
       == [". + ~ X X ~ ~ ~ + ~ # .", ". + ~ ~ ~ ~ ~ ~ ~ ~ # .", ". . + . . + ~ + + + # ."]
   })
-}
-
-fn stray_warning(lines: Str, line: Int, plot: Int) -> Text {
-  "floodledger: warning: the register has {lines} whose plot isn't in the grid. "
-    + "The first is line {line}, for plot {plot}.\n"
 }
 
 test "lines for plots that aren't in the grid are accepted, with one warning" with scenarios {
@@ -985,11 +920,6 @@ test "a refused schedule gives no warning about the register" with scenarios {
   })
 }
 
-fn road_warning(level: Int) -> Text {
-  "floodledger: warning: level {level} floods every --access cell, "
-    + "so all dry land counts as cut off.\n"
-}
-
 test "a schedule warns of the lowest level that floods every road" with scenarios {
   stdout = """
     level,added storage,plots,bought out,newly flooded,newly cut off,amount
@@ -1024,7 +954,7 @@ test "a report and a map warn of a level that floods every road" with scenarios 
     o already cut off   X newly cut off   . other dry land
 
     """
-  options = "--dam 3,9:7,9 --start 5,8 --present 103 --level 106 --access 2,3 --access 2,4"
+  options = "{example} --present 103 --level 106 --access 2,3 --access 2,4"
   with_example(() => {
     expect run_command("map heights {options}")
       == CommandResult { stdout, stderr: road_warning(106) }
@@ -1046,7 +976,7 @@ test "there's no warning while a road stays dry, or for a level that escapes" wi
       ("110 --access 2,3", 1),
       ("200", 1),
     ] {
-      run = run_command("{command} {options} --dam 3,9:7,9 --start 5,8 --present 103")
+      run = run_command("{command} {options} {example} --present 103")
       expect run.exit_code == exit_code and run.stderr == ""
     }
   })
@@ -1057,9 +987,7 @@ test "a schedule can give both warnings, but neither if it's refused" with scena
   with_example(() => {
     write_register("{example_lines}5,Dale,1,2\n11,Cole,1,2.50\n")
     expect schedule_with(options).stderr == stray_warning("1 line", 7, 11) + road_warning(106)
-    expect schedule_with("{options} --fencing 40000000000000000") == refused(
-      "the amounts at level 106 come to more than 92233720368547758.07, which is too large to keep exact"
-    )
+    expect schedule_with("{options} --fencing 40000000000000000") == refused_as_too_large(106)
     write_register("{example_lines}11,Cole,1,2.50\n")
     expect schedule_with(options) == refused("affected plots are missing from the register: 5")
   })
@@ -1080,13 +1008,6 @@ fn site_options(site: Site) -> Text {
   }
 
   options
-}
-
-fn single_spaced(line: Str) -> Text { line.words().list().join(" ") }
-
-// A table's rows without its headings.
-fn table_rows(run: CommandResult, title: Str) -> List<Text> {
-  section(run, title).lines()[1..].map(line => single_spaced(line))
 }
 
 fn raising_options(study: Study) -> Text { "--level {study.proposed}{present_options(study)}" }
@@ -1121,7 +1042,7 @@ fn check_map(study: Study, run: CommandResult) {
 test "all that the three commands print is the model's" (seed: u32) with scenarios {
   study = random_study(seed, has_gaps: each(false, true))
   site = study.site
-  with_tool(() => {
+  with_valley(() => {
     write_grid("heights", site.heights, site.shape.columns)
     write_grid("plots", study.owners, site.shape.columns)
     options = "{site_options(site)} {raising_options(study)}"
@@ -1145,7 +1066,7 @@ test "each command flags the levels that escape" (seed: u32) with scenarios {
   site = study.site
   if not site.is_dam.has(true) { return }
   notice = model.escape_notice(site)
-  with_tool(() => {
+  with_valley(() => {
     write_grid("heights", site.heights, site.shape.columns)
     write_grid("plots", study.owners, site.shape.columns)
     options = "{site_options(site)} {raising_options(study)}"
@@ -1183,7 +1104,7 @@ test "a schedule's tables and warnings are the model's" (seed: u32) with scenari
   if not study.site.is_dam.has(true) { return }
   pricing = random_pricing(seed, study, has_fencing: each(false, true))
   escapes = pricing.levels.any(level => model.stored(study.site, level) is none)
-  with_tool(() => {
+  with_valley(() => {
     command = prepare_schedule(study, pricing)
     for by in ["plot", "owner", "level"] {
       run = run_command("{command} --by {by}")
@@ -1209,7 +1130,7 @@ test "a schedule adds up, agrees with the report, and never falls as the level r
   study = random_study(seed, has_gaps: each(false, true))
   if not study.site.is_dam.has(true) { return }
   pricing = random_pricing(seed, study, has_fencing: each(false, true))
-  with_tool(() => {
+  with_valley(() => {
     command = prepare_schedule(study, pricing)
     tables =
       ["plot", "owner", "level"].map(by => csv.rows(run_command("{command} --by {by}").stdout, ','))
@@ -1261,7 +1182,7 @@ test "between separate runs, neither a higher level nor a buyout lowers an amoun
   study = random_study(seed, has_gaps: each(false, true))
   if not study.site.is_dam.has(true) { return }
   pricing = random_pricing(seed, study, has_fencing: true)
-  with_tool(() => {
+  with_valley(() => {
     var paid_below = Map<Text, Int>()
     for level in pricing.levels.sorted() {
       paid = amounts_alone(study, pricing, level) else break
@@ -1280,7 +1201,7 @@ test "a buyout pays for all the land that a report of today's level calls dry" (
   if not study.site.is_dam.has(true) { return }
   present = study.present else return
   pricing = random_pricing(seed, study)
-  with_tool(() => {
+  with_valley(() => {
     rows = csv.rows(run_command(prepare_schedule(study, pricing)).stdout, ',')
     bought = rows.filter(row => row[5] == "yes")
     if bought.is_empty() { return }
@@ -1347,7 +1268,7 @@ test "each command warns exactly when a level that's held floods every road" (se
   study = study_with_low_roads(seed)
   if not study.site.is_dam.has(true) { return }
   pricing = random_pricing(seed, study)
-  with_tool(() => {
+  with_valley(() => {
     expect run_command(prepare_schedule(study, pricing)).stderr
       == model.register_warning(study, pricing) + model.road_warning(study, pricing.levels)
     for command in ["report heights plots", "map heights"] {
@@ -1417,7 +1338,7 @@ test "generated studies often have a gap that lets water escape, or one that doe
 }
 
 test "a reader that goes away ends the tool with 141" with scenarios {
-  with_tool(() => {
+  with_valley(() => {
     process = start_command("joins heights {valley}")
     process.close_output()
     expect process.wait_for_exit(1m) == 141
