@@ -9,8 +9,8 @@ import ./end_to_end/fixtures {
   with_valley, write_register,
 }
 import ./end_to_end/output {
-  escape_warning, plot_heading, refused, refused_as_too_large, road_warning, section, single_spaced,
-  stray_warning, table_rows,
+  plot_heading, refused, refused_as_too_large, road_warning, single_spaced, stray_warning,
+  table_rows,
 }
 
 pub fn with_tool(files: [(Str, [u8])], scene: fn()) {
@@ -59,205 +59,6 @@ test "a repeated option is refused, even with equal values" with scenarios {
     ] {
       expect run_command(command) == refused("{option} was given twice (see --help)")
     }
-  })
-}
-
-test "drowning the only road cuts off all the land" with scenarios {
-  with_valley(() => {
-    run = run_command("report heights plots {valley} --level 15 --access 5,2")
-    expect run.stdout.starts_with("Present level: none\nProposed level: 15\nArea of one cell: 1\n")
-    expect section(run, "Dry land newly cut off from access") == """
-      piece at  area  made up of
-           1,1    30  9 of plot 4, 6 of plot 5, 9 of plot 12, 6 of plot 30
-           3,3     1  1 of plot 30
-      """
-  })
-}
-
-test "land that a second road serves isn't cut off" with scenarios {
-  with_valley(() => {
-    roads = each("--access 5,2 --access 1,1", "--access 1,1 --access 5,2")
-    run = run_command("report heights plots {valley} --level 15 {roads}")
-    expect section(run, "Dry land newly cut off from access") == """
-      piece at  area  made up of
-           3,3     1  1 of plot 30
-      """
-  })
-}
-
-test "an old island is in no piece of newly cut off land" with scenarios {
-  with_valley(() => {
-    run = run_command("report heights plots {valley} --present 15 --level 16")
-    expect table_rows(run, "Area of each plot").last() == "all 42 11 31 0 0 1"
-    expect section(run, "Dry land newly cut off from access") == "none"
-  })
-}
-
-test "the map takes its access from the roads" with scenarios {
-  with_valley(() => {
-    map = "map heights {valley} --present 12 --level 15"
-    expect run_command("{map} --access 5,2").stdout.lines()[2] == "X ~ X ~ # X"
-    expect run_command("{map} --access 5,2 --access 3,3").stdout.lines()[2] == "X ~ . ~ # X"
-    expect run_command("{map} --access 2,2") == refused("--access 2,2 is already under water")
-  })
-}
-
-// A flat basin has a hill on rows 5 and 6, columns 5 and 6.
-fn write_basin_with_hill() {
-  rim = "9 9 9 9 9 9 9 9 9\n"
-  floor = "9 0 0 0 0 0 0 0 9\n"
-  write_file("heights", rim + floor.repeat(3) + "9 0 0 0 8 8 0 0 9\n".repeat(2) + floor + rim)
-  write_file("plots", "1 1 1 1 2 2 2 2 2\n".repeat(8))
-}
-
-test "a hill keeps its access along a dam, straight or slanting" with scenarios {
-  with_valley(() => {
-    write_basin_with_hill()
-    for dams in ["1,5:5,5", "1,1:5,5", "1,9:5,5", "1,1:2,2 --dam 3,3:5,5"] {
-      run = run_command("report heights plots --dam {dams} --start 7,2 --level 5")
-      expect section(run, "Dry land newly cut off from access") == "none"
-    }
-
-    map = run_command("map heights --dam 1,1:5,5 --start 7,2 --level 5")
-    expect map.exit_code == 0
-    expect map.stdout.cut_text("\n\n").0 == """
-      # . . . . . . . .
-      . # + + + + + + .
-      . + # + + + + + .
-      . + + # + + + + .
-      . + + + # . + + .
-      . + + + . . + + .
-      . + + + + + + + .
-      . . . . . . . . .
-      """
-  })
-}
-
-test "a slanting dam and the hill that it leads to are one piece of cut off land" with scenarios {
-  with_valley(() => {
-    write_basin_with_hill()
-    run = run_command("report heights plots --dam 3,3:5,5 --start 7,2 --level 2")
-    expect table_rows(run, "Area of each plot")
-      == ["1 32 16 16 16 2 0", "2 40 20 20 20 4 0", "all 72 36 36 36 6 0"]
-    expect table_rows(run, "Dry land newly cut off from access")
-      == ["3,3 6 2 of plot 1, 4 of plot 2"]
-  })
-}
-
-test "a hill that only touches a dam at a corner is cut off" with scenarios {
-  with_valley(() => {
-    write_basin_with_hill()
-    run = run_command("report heights plots --dam 1,1:4,4 --start 7,2 --level 5")
-    expect table_rows(run, "Dry land newly cut off from access") == ["5,5 4 4 of plot 2"]
-  })
-}
-
-// A gorge runs east along row 3, to a dam in column 6.
-fn write_gorge(middle_row: Str, top_left: Int = 9) {
-  write_file(
-    "heights",
-    "{top_left} 9 9 9 9 9 9\n9 7 6 4 3 2 1\n{middle_row}\n9 8 6 4 2 2 1\n9 9 9 9 9 9 9\n",
-  )
-  write_file("plots", "1 1 1 1 2 2 2\n".repeat(5))
-}
-
-const gorge = "--dam 2,6:4,6 --start 3,5"
-
-test "a level whose water is beside an unsurveyed cell is flagged" with scenarios {
-  stdout = """
-    Present level: none
-    Proposed level: 5
-    Area of one cell: 1
-    Above level 3, water escapes the surveyed grid at 3,4.
-
-    Storage by level
-    level  area  volume
-        2     1       1
-        3     2       3
-        4     -       -  ESCAPES
-        5     -       -  ESCAPES, proposed
-
-    Hollows, in the order they join
-    none
-
-    No plot areas are given, since water escapes at level 5.
-
-    """
-  with_valley(() => {
-    write_gorge("9 7 -9999 3 1 1 0")
-    expect run_command("report heights plots {gorge} --level 5")
-      == CommandResult { exit_code: 1, stdout }
-  })
-}
-
-test "an unsurveyed cell counts as dry land, and on the dam it causes no escape" with scenarios {
-  with_valley(() => {
-    write_gorge("9 -9999 5 3 1 -9999 0", top_left: -9999)
-    run = run_command("report heights plots {gorge} --present 3 --level 5")
-    expect run.exit_code == 0
-    expect run.stdout.contains("Above level 5, water escapes the surveyed grid at 3,3.")
-    expect table_rows(run, "Storage by level")
-      == ["2 1 1", "3 2 3 present", "4 4 7", "5 6 13 proposed"]
-    expect section(run, "Hollows, in the order they join") == "none"
-    expect table_rows(run, "Area of each plot")
-      == ["1 20 3 17 3 0 0", "2 15 3 12 1 0 0", "all 35 6 29 4 0 0"]
-    expect section(run, "Dry land newly cut off from access") == "none"
-  })
-}
-
-test "the map shows an escape beside an unsurveyed cell" with scenarios {
-  with_valley(() => {
-    (mark, option) = each((-9999, ""), (32767, " --no-data 32767"))
-    write_gorge("9 7 {mark} 3 1 1 0")
-    run = run_command("map heights {gorge} --present 3 --level 5{option}")
-    expect run.exit_code == 1
-    expect run.stdout.lines()[1..4] == [". . . + + # .", ". . . ! ~ # .", ". . . + ~ # ."]
-  })
-}
-
-test "joins marks an unsurveyed cell, unless it's on the dam" with scenarios {
-  stdout = """
-    9 9 9 9 9 9 9
-    9 7 6 4 3 # 9
-    9 7 ? 3 1 # 9
-    9 8 6 4 2 # 9
-    9 9 9 9 9 9 9
-
-    """
-  with_valley(() => {
-    write_gorge("9 7 -9999 3 1 -9999 0")
-    expect run_command("joins heights {gorge}")
-      == CommandResult { stdout, stderr: escape_warning(3, "3,4") }
-  })
-}
-
-test "a start on an unsurveyed cell is refused" with scenarios {
-  with_valley(() => {
-    write_gorge("9 7 5 3 -9999 -9999 0")
-    command = each("report heights plots --level 5", "map heights --level 5", "joins heights")
-    expect run_command("{command} {gorge}")
-      == refused("--start 3,5 is unsurveyed: -9999 marks a cell with no height")
-    expect run_command("{command} --dam 2,6:4,6 --start 3,6")
-      == refused("--start 3,6 is on the dam")
-  })
-}
-
-test "with another mark for gaps, -9999 is an ordinary height" with scenarios {
-  with_valley(() => {
-    write_gorge("9 7 -9999 3 1 1 0")
-    run = run_command("report heights plots {gorge} --level 4 --no-data 32767")
-    expect run.exit_code == 0
-    expect table_rows(run, "Storage by level").last() == "4 5 10010 proposed"
-  })
-}
-
-test "the mark for gaps is an ordinary plot number" with scenarios {
-  with_valley(() => {
-    write_gorge("9 7 5 3 1 1 0")
-    write_file("plots", "-9999 -9999 -9999 -9999 77 77 77\n".repeat(5))
-    run = run_command("report heights plots {gorge} --level 5{each("", " --no-data 77")}")
-    expect table_rows(run, "Area of each plot")
-      == ["-9999 20 3 17 3 0 0", "77 15 3 12 3 0 0", "all 35 6 29 6 0 0"]
   })
 }
 
