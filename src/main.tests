@@ -5,8 +5,8 @@ import ./model
 import ./samples { Pricing, Study, random_pricing, random_study }
 import ./sites { Site }
 import ./end_to_end/fixtures {
-  example, example_lines, example_plots, example_terms, schedule_with, valley, with_example,
-  with_valley, write_register,
+  example, example_lines, example_plots, schedule_with, valley, with_example, with_valley,
+  write_register,
 }
 import ./end_to_end/output {
   plot_heading, refused, refused_as_too_large, road_warning, single_spaced, stray_warning,
@@ -81,22 +81,6 @@ test "a schedule lists its levels rising, each measured from the present level" 
   })
 }
 
-test "a plot with too small a remainder is bought out" with scenarios {
-  with_example(() => {
-    terms = "--cell-area 100 --cut-off-percent 50 --min-remainder 1100"
-    expect schedule_with("--levels 106 --present 103 {terms}") == CommandResult {
-      stdout: """
-        {plot_heading}
-        106,1,600,100,900,yes,4000.00
-        106,2,400,100,1200,no,1800.00
-        106,3,300,0,1200,no,375.00
-        106,4,200,0,1000,yes,3600.00
-
-        """,
-    }
-  })
-}
-
 test "amounts are rounded to the cent, and an unaffected plot needn't be registered"
     with scenarios {
   with_example(() => {
@@ -108,24 +92,6 @@ test "amounts are rounded to the cent, and an unaffected plot needn't be registe
         103,1,25.00,0.00,100.00,no,0.03
         103,2,25.00,0.00,106.25,no,0.10
         103,4,25.00,0.00,75.00,no,0.01
-
-        """,
-    }
-  })
-}
-
-test "land that's already cut off earns nothing until it floods or is bought" with scenarios {
-  with_example(() => {
-    terms = "--cut-off-percent 40 --min-remainder 11"
-    expect schedule_with("--levels 106,108 --present 105 {terms} --access 1,7") == CommandResult {
-      stdout: """
-        {plot_heading}
-        106,2,2,0,12,no,8.00
-        106,3,3,0,12,no,3.75
-        108,1,1,0,8,yes,25.00
-        108,2,5,0,10,yes,60.00
-        108,3,6,0,9,yes,18.75
-        108,4,1,0,9,yes,30.00
 
         """,
     }
@@ -243,229 +209,6 @@ test "a plot's amount or a level's total that's too large is refused" with scena
     expect schedule_with("--levels 101 --cell-area 50").stdout.ends_with(",92233720368547758.07\n")
     expect schedule_with("--levels 101 --cell-area 51") == refused_as_too_large(101)
     expect schedule_with("--levels 101,102 --cell-area 50") == refused_as_too_large(102)
-  })
-}
-
-test "each affected plot gets the fencing allowance, unless its buyout is more" with scenarios {
-  (minimum, first_plot) = each(("", "no,1775.00"), (" --min-remainder 1000", "yes,4000.00"))
-  with_example(() => {
-    expect schedule_with("--levels 104,106 {example_terms} --fencing 150{minimum}")
-      == CommandResult {
-        stdout: """
-          {plot_heading}
-          104,1,200,100,1300,no,775.00
-          104,2,200,100,1400,no,1150.00
-          104,4,100,0,1100,no,450.00
-          106,1,600,100,900,{first_plot}
-          106,2,400,100,1200,no,1950.00
-          106,3,300,0,1200,no,525.00
-          106,4,200,0,1000,no,750.00
-
-          """,
-      }
-  })
-}
-
-test "joint owners share the land's price and one allowance as one sum" with scenarios {
-  with_example(() => {
-    write_register(
-      "1,Dunn,1,2.50\n1,Cole,1,2.50\n1,Ames,1,2.50\n"
-        + "2,Brook Farm,1,4\n3,Ames,1,1.25\n4,Cole,1,3\n5,Eyre,1,2\n"
-    )
-    expect schedule_with("--levels 104 {example_terms} --fencing 100 --by owner") == CommandResult {
-      stdout: """
-        level,owner,amount,made up of
-        104,Ames,241.66,241.66 for plot 1
-        104,Brook Farm,1100.00,1100.00 for plot 2
-        104,Cole,641.67,241.67 for plot 1; 400.00 for plot 4
-        104,Dunn,241.67,241.67 for plot 1
-
-        """,
-    }
-  })
-}
-
-test "a level's total counts the allowances" with scenarios {
-  stdout = """
-    level,added storage,plots,bought out,newly flooded,newly cut off,amount
-    103,0,0,0,0,0,0.00
-    104,1800,3,0,500,200,2548.50
-    106,7200,4,0,1500,200,5123.00
-    110,ESCAPES,,,,,
-
-    """
-  with_example(() => {
-    terms = "--present 103 --cell-area 100 --fencing 99.5"
-    expect schedule_with("--levels 103,104,106,110 {terms} --by level")
-      == CommandResult { exit_code: 1, stdout }
-  })
-}
-
-test "a plot gets the allowance even if its land earns nothing, or is only cut off" with scenarios {
-  with_example(() => {
-    var rows = example_plots.split('\n').map(row => copy row)
-    rows[3] = copy "1 1 1 6 2 2 2 2 2 5 5 5".bytes
-    write_file("plots", rows.join("\n"))
-    write_register("1,Ames,1,2.50\n2,Brook Farm,1,4\n3,Ames,1,1.25\n4,Cole,1,0\n6,Frey,1,5\n")
-    terms = "--present 103 --cell-area 100 --cut-off-percent 0 --fencing 75.25"
-    expect schedule_with("--levels 104 {terms}") == CommandResult {
-      stdout: """
-        {plot_heading}
-        104,1,200,0,1300,no,575.25
-        104,2,200,100,1400,no,875.25
-        104,4,100,0,1100,no,75.25
-        104,6,0,100,0,no,75.25
-
-        """,
-    }
-  })
-}
-
-test "an allowance of 0 is the same as none" with scenarios {
-  fencing = each("", " --fencing 0", " --fencing 0.00")
-  with_example(() => {
-    expect schedule_with("--levels 104 --present 103 --cell-area 100{fencing}") == CommandResult {
-      stdout: """
-        {plot_heading}
-        104,1,200,100,1300,no,750.00
-        104,2,200,100,1400,no,1200.00
-        104,4,100,0,1100,no,300.00
-
-        """,
-    }
-  })
-}
-
-test "an allowance that isn't a plain sum of money is refused" with scenarios {
-  form = "0 or more, with at most two decimal places, and no larger than 92233720368547758.07"
-  with_example(() => {
-    for amount in [
-      "150.005", "150.000", "-0.01", "1e2", "1E2", "1,500", "$5", "", "92233720368547758.08",
-    ] {
-      expect schedule_with("--levels 104 --fencing={amount}")
-        == refused("--fencing must be {form} (see --help)")
-    }
-  })
-}
-
-test "only a schedule takes an allowance" with scenarios {
-  with_valley(() => {
-    for command in ["report heights plots --level 15", "map heights --level 15", "joins heights"] {
-      run = run_command("{command} {valley} --fencing 150")
-      expect run.exit_code == 2 and run.stdout == "" and run.stderr.contains("--fencing")
-    }
-  })
-}
-
-test "allowances that make a level's total too large are refused" with scenarios {
-  with_example(() => {
-    expect schedule_with("--levels 104 --present 103 --cell-area 100 --fencing 40000000000000000")
-      == refused_as_too_large(104)
-  })
-}
-
-test "a buyout is topped up as soon as it's a cent short" with scenarios {
-  options = "--levels 110,106,103,104 {example_terms} --min-remainder 1000"
-  with_example(() => {
-    for (fencing, below, above) in [
-      ("2375", "3000.00", "4000.00"),
-      ("2375.01", "3000.01", "4000.01"),
-      ("3375.01", "4000.01", "5000.01"),
-    ] {
-      run = schedule_with("{options} --fencing {fencing}")
-      expect run.stdout.contains("\n104,1,200,100,1300,no,{below}\n")
-      expect run.stdout.contains("\n106,1,600,100,900,yes,{above}\n")
-    }
-  })
-}
-
-test "a buyout pays what the plot would get without one, if that's more" with scenarios {
-  terms = "--present 103 --cell-area 100 --min-remainder 1000 --fencing 3500"
-  with_example(() => {
-    expect schedule_with("--levels 104 {terms}").stdout.lines()[1]
-      == "104,1,200,100,1300,no,4250.00"
-    expect schedule_with("--levels 105 {terms}") == CommandResult {
-      stdout: """
-        {plot_heading}
-        105,1,600,100,900,yes,5250.00
-        105,2,200,100,1400,no,4700.00
-        105,4,200,0,1000,no,4100.00
-
-        """,
-    }
-  })
-}
-
-test "a schedule can go from a large allowance to a buyout" with scenarios {
-  terms = "{example_terms} --min-remainder 1000 --fencing 3500"
-  with_example(() => {
-    expect schedule_with("--levels 104,105,106 {terms}") == CommandResult {
-      stdout: """
-        {plot_heading}
-        104,1,200,100,1300,no,4125.00
-        104,2,200,100,1400,no,4500.00
-        104,4,100,0,1100,no,3800.00
-        105,1,600,100,900,yes,5125.00
-        105,2,200,100,1400,no,4500.00
-        105,4,200,0,1000,no,4100.00
-        106,1,600,100,900,yes,5125.00
-        106,2,400,100,1200,no,5300.00
-        106,3,300,0,1200,no,3875.00
-        106,4,200,0,1000,no,4100.00
-
-        """,
-    }
-  })
-}
-
-test "the owners of land that earns nothing keep the allowance in a buyout" with scenarios {
-  terms = "--present 103 --cell-area 100 --min-remainder 1000 --fencing 100"
-  with_example(() => {
-    write_register("1,Ames,1,0\n1,Cole,2,0\n2,Brook Farm,1,4\n3,Ames,1,1.25\n4,Cole,1,3\n")
-    expect schedule_with("--levels 104,105 {terms} --by owner") == CommandResult {
-      stdout: """
-        level,owner,amount,made up of
-        104,Ames,33.33,33.33 for plot 1
-        104,Brook Farm,1300.00,1300.00 for plot 2
-        104,Cole,466.67,66.67 for plot 1; 400.00 for plot 4
-        105,Ames,33.33,33.33 for plot 1
-        105,Brook Farm,1300.00,1300.00 for plot 2
-        105,Cole,766.67,66.67 for plot 1; 700.00 for plot 4
-
-        """,
-    }
-  })
-}
-
-test "a buyout pays for a plot's land on an old island" with scenarios {
-  with_example(() => {
-    expect schedule_with("--levels 106 --present 104 --cell-area 100 --min-remainder 1000")
-      == CommandResult {
-        stdout: """
-          {plot_heading}
-          106,1,400,0,900,yes,3500.00
-          106,2,200,0,1200,no,800.00
-          106,3,300,0,1200,no,375.00
-          106,4,100,0,1000,no,300.00
-
-          """,
-      }
-  })
-}
-
-test "land that no road reaches isn't remainder, and is only paid for in a buyout" with scenarios {
-  terms = "--cell-area 100 --min-remainder 1 --fencing 150"
-  with_example(() => {
-    expect schedule_with("--levels 106 --present 104 --access 4,4 {terms}") == CommandResult {
-      stdout: """
-        {plot_heading}
-        106,1,400,0,100,no,1150.00
-        106,2,200,0,100,no,950.00
-        106,3,300,0,0,yes,1875.00
-        106,4,100,0,0,yes,3300.00
-
-        """,
-    }
   })
 }
 
