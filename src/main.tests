@@ -4,8 +4,11 @@ import server/scenarios { CommandResult, run_command, start_command, write_file 
 import ./model
 import ./samples { Pricing, Study, random_pricing, random_study }
 import ./sites { Site }
-import ./end_to_end/fixtures { valley, with_valley, write_register }
+import ./end_to_end/fixtures { valley, with_valley }
 import ./end_to_end/output { refused, single_spaced, table_rows }
+import ./end_to_end/studies {
+  prepare_schedule, present_options, raising_options, report_command, site_options, with_study,
+}
 
 pub fn with_tool(files: [(Str, [u8])], scene: fn()) {
   scenarios.run(main, autostart: false, files: files, scene)
@@ -56,32 +59,6 @@ test "a repeated option is refused, even with equal values" with scenarios {
   })
 }
 
-fn write_grid(name: Str, values: [Int], columns: Size) {
-  write_file(
-    name,
-    values.chunks(columns).map(row => row.map(value => "{value}").join(",")).join("\n"),
-  )
-}
-
-fn site_options(site: Site) -> Text {
-  var options = "--start {site.shape.position(site.start)}"
-  if site.no_data != -9999 { options += " --no-data {site.no_data}" }
-  for cell, is_dam in site.is_dam {
-    if is_dam { options += " --dam {site.shape.position(cell)}" }
-  }
-
-  options
-}
-
-fn raising_options(study: Study) -> Text { "--level {study.proposed}{present_options(study)}" }
-
-fn present_options(study: Study) -> Text {
-  var options = ""
-  if study.present is some(level) { options += " --present {level}" }
-  for road in study.roads { options += " --access {study.site.shape.position(road)}" }
-  options
-}
-
 fn check_report(study: Study, run: CommandResult) {
   expect run.stderr == model.road_warning(study, [study.proposed])
   expect run.stdout.cut_text("\n\n").0 == model.summary(study).join("\n")
@@ -105,20 +82,9 @@ fn check_map(study: Study, run: CommandResult) {
 test "all that the three commands print is the model's" (seed: u32) with scenarios {
   study = random_study(seed, has_gaps: each(false, true))
   site = study.site
-  with_valley(() => {
-    write_grid("heights", site.heights, site.shape.columns)
-    write_grid("plots", study.owners, site.shape.columns)
-    options = "{site_options(site)} {raising_options(study)}"
-    report = run_command(
-      "report heights plots {options} --cell-area {study.cell_area} --step {study.step}"
-    )
-    if not site.is_dam.has(true) {
-      expect report.exit_code == 2
-      return
-    }
-
-    check_report(study, report)
-    check_map(study, run_command("map heights {options}"))
+  with_study(study, () => {
+    check_report(study, run_command(report_command(study)))
+    check_map(study, run_command("map heights {site_options(site)} {raising_options(study)}"))
     joins = run_command("joins heights {site_options(site)}")
     expect joins.stdout.lines().map(line => single_spaced(line)) == model.join_rows(site)
   })
@@ -127,11 +93,8 @@ test "all that the three commands print is the model's" (seed: u32) with scenari
 test "each command flags the levels that escape" (seed: u32) with scenarios {
   study = random_study(seed, has_gaps: each(false, true))
   site = study.site
-  if not site.is_dam.has(true) { return }
   notice = model.escape_notice(site)
-  with_valley(() => {
-    write_grid("heights", site.heights, site.shape.columns)
-    write_grid("plots", study.owners, site.shape.columns)
+  with_study(study, () => {
     options = "{site_options(site)} {raising_options(study)}"
     report = run_command("report heights plots {options}")
     joins = run_command("joins heights {site_options(site)}")
@@ -144,30 +107,11 @@ test "each command flags the levels that escape" (seed: u32) with scenarios {
   })
 }
 
-// Writes the files, and returns the command without its `--by`.
-fn prepare_schedule(study: Study, pricing: Pricing) -> Text {
-  site = study.site
-  write_grid("heights", site.heights, site.shape.columns)
-  write_grid("plots", study.owners, site.shape.columns)
-  var lines = csv.Writer.for_programs(',')
-  for entry in pricing.entries {
-    rate = "{entry.rate / 10_000}.{(entry.rate % 10_000).zero_pad(4)}"
-    lines.write_row(["{entry.plot}", entry.owner, "{entry.parts}", rate])
-  }
-
-  write_register(lines.take_text())
-  "schedule heights plots register {site_options(site)}{present_options(study)}"
-    + " --levels {pricing.levels.map(level => "{level}").join(",")} --cell-area {study.cell_area}"
-    + " --cut-off-percent {pricing.percent} --min-remainder {pricing.min_remainder}"
-    + if pricing.fencing_cents > 0 { " --fencing {model.money(pricing.fencing_cents)}" } else { "" }
-}
-
 test "a schedule's tables and warnings are the model's" (seed: u32) with scenarios {
   study = random_study(seed, has_gaps: each(false, true))
-  if not study.site.is_dam.has(true) { return }
   pricing = random_pricing(seed, study, has_fencing: each(false, true))
   escapes = pricing.levels.any(level => model.stored(study.site, level) is none)
-  with_valley(() => {
+  with_study(study, () => {
     command = prepare_schedule(study, pricing)
     for by in ["plot", "owner", "level"] {
       run = run_command("{command} --by {by}")
@@ -191,9 +135,8 @@ fn cents(amount: Str) -> Int {
 test "a schedule adds up, agrees with the report, and never falls as the level rises" (seed: u32)
     with scenarios {
   study = random_study(seed, has_gaps: each(false, true))
-  if not study.site.is_dam.has(true) { return }
   pricing = random_pricing(seed, study, has_fencing: each(false, true))
-  with_valley(() => {
+  with_study(study, () => {
     command = prepare_schedule(study, pricing)
     tables =
       ["plot", "owner", "level"].map(by => csv.rows(run_command("{command} --by {by}").stdout, ','))
@@ -243,9 +186,8 @@ fn amounts_alone(study: Study, pricing: Pricing, level: Int) -> Map<Text, Int>? 
 test "between separate runs, neither a higher level nor a buyout lowers an amount" (seed: u32)
     with scenarios {
   study = random_study(seed, has_gaps: each(false, true))
-  if not study.site.is_dam.has(true) { return }
   pricing = random_pricing(seed, study, has_fencing: true)
-  with_valley(() => {
+  with_study(study, () => {
     var paid_below = Map<Text, Int>()
     for level in pricing.levels.sorted() {
       paid = amounts_alone(study, pricing, level) else break
@@ -261,10 +203,9 @@ test "between separate runs, neither a higher level nor a buyout lowers an amoun
 test "a buyout pays for all the land that a report of today's level calls dry" (seed: u32)
     with scenarios {
   study = random_study(seed, has_gaps: each(false, true))
-  if not study.site.is_dam.has(true) { return }
   present = study.present else return
   pricing = random_pricing(seed, study)
-  with_valley(() => {
+  with_study(study, () => {
     rows = csv.rows(run_command(prepare_schedule(study, pricing)).stdout, ',')
     bought = rows.filter(row => row[5] == "yes")
     if bought.is_empty() { return }
@@ -329,9 +270,8 @@ fn study_with_low_roads(seed: u32) -> Study {
 test "each command warns exactly when a level that's held floods every road" (seed: u32)
     with scenarios {
   study = study_with_low_roads(seed)
-  if not study.site.is_dam.has(true) { return }
   pricing = random_pricing(seed, study)
-  with_valley(() => {
+  with_study(study, () => {
     expect run_command(prepare_schedule(study, pricing)).stderr
       == model.register_warning(study, pricing) + model.road_warning(study, pricing.levels)
     for command in ["report heights plots", "map heights"] {
