@@ -1,6 +1,7 @@
 // Sites for the tests: some drawn by hand, and some generated.
 import random
 import ./grid { Cell, Shape }
+import ./model
 import ./sites { Site }
 
 // Each digit is a height, # is the dam, ? is unsurveyed, and S is the start, whose height is 0.
@@ -103,6 +104,16 @@ pub fn random_study(seed: u32, has_gaps: Bool = false) -> Study {
     cell_area: rng.between(1, 3),
     step: max(rng.below(4), 1),
   }
+}
+
+// A random study seldom loses every road, so this one has its roads on the lowest dry ground.
+pub fn study_with_low_roads(seed: u32) -> Study {
+  study = random_study(seed, has_gaps: seed % 4 == 0)
+  site = study.site
+  is_wet = model.wet_cells(site, study.present else Int.min_value())
+  dry = List.filled_by(is_wet.size, cell => cell).filter(cell => not is_wet[cell])
+  roads = dry.sorted_by(cell => site.heights[cell]).first_items(1 + Int(seed % 3))
+  Study { ..study, roads: roads.map(cell => Size(cell)) }
 }
 
 // A line of the register. The rate is in ten-thousandths.
