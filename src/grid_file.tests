@@ -1,3 +1,5 @@
+import ./samples { LineEnd }
+
 test "cells are separated by spaces, tabs or commas" {
   text = each("1 -2 3\n4 5 6", "  1\t-2  3 \r\n4 5 6\r\n\r\n", "\u{feff}1,-2, 3\r\n4,5,6\n")
   expect parse(text) == Grid { shape: Shape { rows: 2, columns: 3 }, values: [1, -2, 3, 4, 5, 6] }
@@ -14,18 +16,18 @@ test "a grid reads back as it was written" (values: Values, width: u8) {
   expect parse(rows.join(each("\n", "\r\n", "\r"))) == Grid { shape, values: written }
 }
 
-table LineEnd  | ending: Str {
-  unix         | "\n"
-  windows      | "\r\n"
-  mac          | "\r"
-  extra_return | "\r\r\n"  // A script that writes CR LF to a text file on Windows gets this.
+// A script that writes CR LF to a text file on Windows gets an extra CR.
+type RowEnd = usual(LineEnd) | extra_return
+
+fn RowEnd.ending(self) -> Str {
+  if self is :usual(end) { end.ending } else { "\r\r\n" }
 }
 
-type Rows = List<([Int; 2], LineEnd)> where it.size >= 1
+type Rows = List<([Int; 2], RowEnd)> where it.size >= 1
 
 test "each line is one row, however it and the others end" (rows: Rows) {
   gap = each(" ", "\t", ",")
-  text = rows.map(((cells, end)) => "{cells[0]}{gap}{cells[1]}{end.ending}").join("")
+  text = rows.map(((cells, end)) => "{cells[0]}{gap}{cells[1]}{end.ending()}").join("")
   grid = parse(text)
   expect grid.shape == Shape { rows: rows.size, columns: 2 }
   for row, (cells, _) in rows { expect grid.values[2 * row..2 * row + 2] == cells }

@@ -1,3 +1,5 @@
+import ./samples { LineEnd }
+
 fn with_heading(lines: Str) -> Register { parse("plot,owner,parts,rate\n{lines}") }
 
 test "a plot's owners are kept in the order of their lines" {
@@ -67,12 +69,6 @@ test "the heading is needed, and may be all that there is" {
   expect with_heading("").is_empty()
   text = each("", "1,Ames,1,2", "plot,owner,rate,parts", "\"plot,owner\",parts,rate")
   expect parse(text) fails BadLine { line: 1, reason: "the heading must be plot,owner,parts,rate" }
-}
-
-table LineEnd | ending: Str {
-  unix        | "\n"
-  windows     | "\r\n"
-  mac         | "\r"
 }
 
 table Filler | text: Str {

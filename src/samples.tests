@@ -1,4 +1,4 @@
-// Sites for the tests: some drawn by hand, and some generated.
+// Inputs for the tests: some drawn by hand, and some generated.
 import random
 import ./grid { Cell, Shape }
 import ./model
@@ -154,4 +154,10 @@ pub fn random_pricing(seed: u32, study: Study, has_fencing: Bool = false) -> Pri
     min_remainder: rng.below(12) * study.cell_area + rng.below(2),
     fencing_cents: if has_fencing { 1 + rng.below([3, 100, 5000][rng.below(3)]) } else { 0 },
   }
+}
+
+pub table LineEnd | ending: Str {
+  unix            | "\n"
+  windows         | "\r\n"
+  mac             | "\r"
 }
