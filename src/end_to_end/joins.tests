@@ -1,5 +1,6 @@
 // The `joins` command.
 import server/scenarios { CommandResult, run_command, write_file }
+import ../main { with_tool }
 import ./fixtures { valley, valley_heights, with_valley }
 import ./output { escape_warning }
 
@@ -41,5 +42,19 @@ test "joins gives no warning if the dam encloses the water" with scenarios {
     write_file("pond", "0 0 0\n".repeat(3))
     expect run_command("joins pond --dam 1,2:2,3:3,2:2,1 --start 2,2")
       == CommandResult { stdout: "- # -\n# 0 #\n- # -\n" }
+  })
+}
+
+test "tabs may indent or pad a cell in a row that has commas" with scenarios {
+  stdout = """
+    12 12 12 12  #  -
+    12 -3  7  7  #  -
+    12 12 12  #  -  -
+
+    """
+  heights = "\t12,12,12,12,12,12\r\n12,\t-3\t,7,2,5,1\r12,12,12,12,12,12\n"
+  with_tool([("heights", heights)], () => {
+    expect run_command("joins heights --dam 1,5:2,5 --dam 3,4 --start 2,2")
+      == CommandResult { stdout, stderr: escape_warning(12, "1,1") }
   })
 }

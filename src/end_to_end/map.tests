@@ -1,6 +1,6 @@
 // The `map` command.
 import server/scenarios { CommandResult, run_command, write_file }
-import ./fixtures { valley, with_valley }
+import ./fixtures { example, valley, with_example, with_valley }
 import ./output { table_rows }
 
 test "the map shows each cell's fate" with scenarios {
@@ -21,6 +21,27 @@ test "the map shows each cell's fate" with scenarios {
     expect run_command("map heights {valley} --present 12 --level 15") == CommandResult { stdout }
     expect run_command("map heights {valley} --present 15 --level 16").stdout.lines()[2]
       == ". ~ o ~ # ."
+  })
+}
+
+test "the map shows an old island as already cut off" with scenarios {
+  stdout = """
+    . . . . . . . . . . . .
+    . . + + + . . . . . . .
+    . + ~ ~ ~ ~ + . # . . .
+    . ~ ~ o o ~ ~ ~ # . . .
+    . + ~ ~ ~ ~ ~ ~ # . . .
+    . . + . . + ~ ~ # . . .
+    . . + + . . . . # . . .
+    . . . . . . . . . . . .
+
+    ~ already flooded   + newly flooded   ! water escapes   # dam
+    o already cut off   X newly cut off   . other dry land
+
+    """
+  with_example(() => {
+    expect run_command("map heights {example} --present 104 --level 106")
+      == CommandResult { stdout }
   })
 }
 

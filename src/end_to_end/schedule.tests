@@ -69,6 +69,30 @@ test "each owner's shares are added up, in byte order of name" with scenarios {
   })
 }
 
+test "names are written as they are, and land under the dam is kept and not paid for"
+    with scenarios {
+  stdout = """
+    level,owner,amount,made up of
+    106,=1+1,2000.00,2000.00 for plot 2
+    106,Ames,1250.00,875.00 for plot 1; 375.00 for plot 3
+    106,Ames\u{a0},875.00,875.00 for plot 1
+    106,Cole,600.00,600.00 for plot 4
+
+    """
+  with_example(() => {
+    // Plot 6 is two cells of the dam. Plot 4's remainder is 1000, of which 300 is dam.
+    var rows = example_plots.split('\n').map(row => copy row)
+    for at in [2, 3] { rows[at] = copy "1 1 1 1 2 2 2 2 6 5 5 5".bytes }
+    write_file("plots", rows.join("\n"))
+    write_register(
+      "1,Ames,1,2.50\n1,Ames\u{a0},1,2.50\n2,=1+1,1,4\n4,Cole,1,3\n6,Frey,1,5\n3,Ames,1,1.25"
+    )
+    expect schedule_with(
+      "--levels 106 --present 103 --cell-area 100 --min-remainder 900 --by owner"
+    ) == CommandResult { stdout }
+  })
+}
+
 test "each level has a row of totals, even if nothing is affected" with scenarios {
   stdout = """
     level,added storage,plots,bought out,newly flooded,newly cut off,amount
@@ -131,6 +155,11 @@ test "a bad line of the register is named" with scenarios {
 test "a schedule's levels and terms are checked" with scenarios {
   with_example(() => {
     expect schedule_with("--levels 104,106,+104") == refused("--levels has 104 twice")
+    expect schedule_with("--levels 104,106,104 --present 103") == refused("--levels has 104 twice")
+    expect schedule_with("--levels 104,100 --present 100") == refused(
+      "--levels 100 doesn't cover the starting cell, whose height is 100. "
+        + "If the heights show the lake's surface, --present should be one higher"
+    )
     expect schedule_with("--levels 104,100")
       == refused("--levels 100 doesn't cover the starting cell, whose height is 100")
     expect schedule_with("--levels 106,102 --present 103")
