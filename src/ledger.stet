@@ -39,13 +39,13 @@ pub fn accounts(plots: [Int], fates: [Fate]) -> Map<Int, Account> {
   claim every plot, account in result { is_account_of(plots, fates, plot, account) }
 
   var by_plot = Map<Int, Account>()
-  for cell, owner in plots {
+  for cell, number in plots {
     invariant every plot: Int { by_plot.has(plot) == plots[..cell].has(plot) }
     invariant every plot: Int {
       is_account_of(plots[..cell], fates, plot, by_plot.get(plot) else Account {})
     }
 
-    by_plot.get_or_insert(owner, Account {}).add(fates[cell])
+    by_plot.get_or_insert(number, Account {}).add(fates[cell])
   }
 
   by_plot

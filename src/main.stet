@@ -114,10 +114,10 @@ fn read_flood(heights: cli.File, options: Options) -> Flood {
 // closes the pipe ends the program.
 fn warn(message: Str) { io.print_error("floodledger: warning: {message}") }
 
-fn warn_of_stray_lines(holdings: Register, plots: [Int]) {
-  claim warn.calls.size == Int(warnings.has_stray_lines(holdings, plots))
+fn warn_of_stray_lines(register: Register, plots: [Int]) {
+  claim warn.calls.size == Int(warnings.has_stray_lines(register, plots))
 
-  if warnings.stray_lines(holdings, plots) is some(strays) { warn("{strays}") }
+  if warnings.stray_lines(register, plots) is some(strays) { warn("{strays}") }
 }
 
 fn warn_of_flooded_roads(flood: Flood, access: [Position], levels: [Int]) {
@@ -140,48 +140,48 @@ fn run(options: Options, add: fn([u8]) fails io.Error) -> u8 {
   claim if fails Refusal(_) { warn never called }
 
   // Each command works on the user's own files and options.
-  claim before run_report(flood, owners, used, _) {
-    options.command is :report(heights, plots, report)
+  claim before run_report(flood, plots, used, _) {
+    options.command is :report(heights_file, plots_file, report)
       and used == report
-      and is_flood_of(heights, options, flood)
+      and is_flood_of(heights_file, options, flood)
       and any read_grid(file) returned grid {
-        file == plots and grid.shape == flood.site.shape and owners == grid.values
+        file == plots_file and grid.shape == flood.site.shape and plots == grid.values
       }
   }
 
   claim before run_map(flood, used, _) {
-    options.command is :map(heights, drawing)
+    options.command is :map(heights_file, drawing)
       and used == drawing
-      and is_flood_of(heights, options, flood)
+      and is_flood_of(heights_file, options, flood)
   }
 
   claim before run_joins(flood, _) {
-    options.command is :joins(heights) and is_flood_of(heights, options, flood)
+    options.command is :joins(heights_file) and is_flood_of(heights_file, options, flood)
   }
 
-  claim before run_schedule(flood, owners, holdings, used, _) {
-    options.command is :schedule(heights, plots, register_file, asked)
+  claim before run_schedule(flood, plots, register, used, _) {
+    options.command is :schedule(heights_file, plots_file, register_file, asked)
       and used == asked
-      and is_flood_of(heights, options, flood)
+      and is_flood_of(heights_file, options, flood)
       and (any read_register(file) returned found {
-        file == register_file and identical(holdings, found)
+        file == register_file and identical(register, found)
       })
       and any read_grid(file) returned grid {
-        file == plots and grid.shape == flood.site.shape and owners == grid.values
+        file == plots_file and grid.shape == flood.site.shape and plots == grid.values
       }
   }
 
   match options.command {
-    :report(heights, plots, report) => {
-      flood = read_flood(heights, options)
-      run_report(flood, inputs.plots(read_grid(plots), flood.site.shape), report, add)
+    :report(heights_file, plots_file, report) => {
+      flood = read_flood(heights_file, options)
+      run_report(flood, inputs.plots(read_grid(plots_file), flood.site.shape), report, add)
     }
-    :map(heights, drawing) => run_map(read_flood(heights, options), drawing, add)
-    :joins(heights) => run_joins(read_flood(heights, options), add)
-    :schedule(heights, plots, holdings, asked) => {
-      flood = read_flood(heights, options)
-      plot_numbers = inputs.plots(read_grid(plots), flood.site.shape)
-      run_schedule(flood, plot_numbers, read_register(holdings), asked, add)
+    :map(heights_file, drawing) => run_map(read_flood(heights_file, options), drawing, add)
+    :joins(heights_file) => run_joins(read_flood(heights_file, options), add)
+    :schedule(heights_file, plots_file, register_file, asked) => {
+      flood = read_flood(heights_file, options)
+      plots = inputs.plots(read_grid(plots_file), flood.site.shape)
+      run_schedule(flood, plots, read_register(register_file), asked, add)
     }
   }
 }
@@ -212,16 +212,16 @@ fn run_report(flood: Flood, plots: [Int], report: Report, add: fn([u8]) fails io
     level == report.level and unit == report.cell_area
   }
 
-  claim before land_report.write_plots(owners, used, unit, _) {
+  claim before land_report.write_plots(counted, used, unit, _) {
     are_fates_of(flood, report.present, report.level, report.access, used)
-      and owners == plots
+      and counted == plots
       and unit == report.cell_area
   }
 
-  claim before land_report.write_cut_off(moves, owners, used, unit, _) {
+  claim before land_report.write_cut_off(moves, counted, used, unit, _) {
     are_fates_of(flood, report.present, report.level, report.access, used)
       and moves == flood.site.walking()
-      and owners == plots
+      and counted == plots
       and unit == report.cell_area
   }
 
@@ -287,7 +287,7 @@ fn run_joins(flood: Flood, add: fn([u8]) fails io.Error) -> u8 {
 spec fn is_schedule_of(
   flood: Flood,
   plots: [Int],
-  holdings: Register,
+  register: Register,
   asked: Schedule,
   candidates: [Candidate],
 ) -> Bool {
@@ -302,7 +302,7 @@ spec fn is_schedule_of(
     inputs.are_raisings_of(flood.site, asked.present, asked.levels, asked.access, raisings)
       and candidates.size == raisings.size
       and every at, candidate in candidates {
-        schedule.is_candidate_of(flood.site, plots, raisings[at], holdings, terms, candidate)
+        schedule.is_candidate_of(flood.site, plots, raisings[at], register, terms, candidate)
       }
   }
 }
@@ -311,13 +311,13 @@ spec fn is_schedule_of(
 fn run_schedule(
   flood: Flood,
   plots: [Int],
-  holdings: Register,
+  register: Register,
   asked: Schedule,
   add: fn([u8]) fails io.Error,
 ) -> u8 {
   proved require plots.size == flood.site.heights.size
   claim before schedule_report.write(used, by, unit, _) {
-    is_schedule_of(flood, plots, holdings, asked, used)
+    is_schedule_of(flood, plots, register, asked, used)
       and by == asked.by
       and unit == asked.cell_area
   }
@@ -325,7 +325,7 @@ fn run_schedule(
   claim if succeeds { has_checked_roads(flood, asked.access, asked.levels.given) }
   claim if succeeds {
     warn_of_stray_lines.calls.size == 1 and any warn_of_stray_lines(checked, surveyed) returned _ {
-      identical(checked, holdings) and surveyed == plots
+      identical(checked, register) and surveyed == plots
     }
   }
 
@@ -350,7 +350,7 @@ fn run_schedule(
     fencing: asked.fencing.allowance,
   }
 
-  candidates = schedule.candidates(flood, plots, raisings, holdings, terms) catch problem {
+  candidates = schedule.candidates(flood, plots, raisings, register, terms) catch problem {
     fail Refusal { message: "{problem}" }
   }
 
@@ -365,7 +365,7 @@ fn run_schedule(
         plots,
         raisings[i],
         raisings[j],
-        holdings,
+        register,
         terms,
         below,
         above,
@@ -373,7 +373,7 @@ fn run_schedule(
     }
   }
 
-  warn_of_stray_lines(holdings, plots)
+  warn_of_stray_lines(register, plots)
   warn_of_flooded_roads(flood, asked.access, asked.levels.given)
   schedule_report.write(candidates, asked.by, asked.cell_area, add)
   if candidates.any(candidate => candidate.costing is none) { exit_escapes } else { 0 }

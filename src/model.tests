@@ -152,13 +152,13 @@ pub fn storage_rows(study: Study) -> List<Text> {
 // A row for each plot, and then one for all of them.
 pub fn plot_rows(study: Study) -> List<Text> {
   Change { was_wet, is_wet, had_access, has_access } = change(study)
-  owners = study.owners
-  var names = Set.of(owners).keys().sorted().map(plot => "{plot}")
+  plots = study.plots
+  var names = Set.of(plots).keys().sorted().map(plot => "{plot}")
   names.push("all")
   names.map(name => {
     cells = List
-      .filled_by(owners.size, cell => cell)
-      .filter(cell => name == "all" or name == "{owners[cell]}")
+      .filled_by(plots.size, cell => cell)
+      .filter(cell => name == "all" or name == "{plots[cell]}")
     counts = [
       cells.size,
       cells.count(cell => is_wet[cell]),
@@ -195,11 +195,11 @@ pub fn piece_rows(study: Study) -> List<Text> {
     cell => not is_wet[cell] and had_access[cell] and not has_access[cell],
   )
   groups(study.site.shape.columns, dam_cells(study.site), is_cut_off).map(cells => {
-    owners = cells.map(cell => study.owners[cell])
-    shares = Set.of(owners)
+    plots = cells.map(cell => study.plots[cell])
+    shares = Set.of(plots)
       .keys()
       .sorted()
-      .map(plot => "{owners.count(owner => owner == plot) * study.cell_area} of plot {plot}")
+      .map(plot => "{plots.count(number => number == plot) * study.cell_area} of plot {plot}")
     "{name_of(study.site, cells[0])} {cells.size * study.cell_area} {shares.join(", ")}"
   })
 }
@@ -306,8 +306,8 @@ pub data Bill { plot: Int, flooded: Int, cut_off: Int, remainder: Int, is_bought
 
 pub fn bills(study: Study, pricing: Pricing) -> List<Bill> {
   Change { was_wet, is_wet, had_access, has_access } = change(study)
-  Set.of(study.owners).keys().sorted().filter_map(plot => {
-    cells = List.filled_by(is_wet.size, cell => cell).filter(cell => study.owners[cell] == plot)
+  Set.of(study.plots).keys().sorted().filter_map(plot => {
+    cells = List.filled_by(is_wet.size, cell => cell).filter(cell => study.plots[cell] == plot)
     flooded = study.cell_area * cells.count(cell => is_wet[cell] and not was_wet[cell])
     cut_off = study.cell_area
       * cells.count(cell => not is_wet[cell] and had_access[cell] and not has_access[cell])
@@ -376,8 +376,8 @@ pub fn schedule_rows(study: Study, pricing: Pricing, by: Str) -> List<Text> {
 
 // The heading is line 1, and each entry takes one line.
 pub fn register_warning(study: Study, pricing: Pricing) -> Text {
-  first = pricing.entries.find_where(entry => not study.owners.has(entry.plot)) else return ""
-  count = pricing.entries.count(entry => not study.owners.has(entry.plot))
+  first = pricing.entries.find_where(entry => not study.plots.has(entry.plot)) else return ""
+  count = pricing.entries.count(entry => not study.plots.has(entry.plot))
   "floodledger: warning: the register has {count} {if count == 1 { "line" } else { "lines" }} "
     + "whose plot isn't in the grid. "
     + "The first is line {first + 2}, for plot {pricing.entries[first].plot}.\n"

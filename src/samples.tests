@@ -72,7 +72,7 @@ pub fn random_basin(seed: u32, has_gaps: Bool = false) -> Site {
 // All that a user gives the command.
 pub data Study {
   site: Site,
-  owners: List<Int>,
+  plots: List<Int>,  // Each cell's plot number.
   present: Int?,
   proposed: Int,
   roads: List<Cell>,  // Without any, the whole rim gives access.
@@ -97,7 +97,7 @@ pub fn random_study(seed: u32, has_gaps: Bool = false) -> Study {
 
   Study {
     site,
-    owners: List.filled_by(site.heights.size, _ => rng.below(4) * 5 - 5),
+    plots: List.filled_by(site.heights.size, _ => rng.below(4) * 5 - 5),
     present: if rng.below(4) == 0 { none } else { present },
     proposed,
     roads,

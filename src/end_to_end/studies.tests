@@ -21,7 +21,7 @@ pub fn with_study(study: Study, scene: fn()) {
   site = study.site
   with_tool([], () => {
     write_grid("heights", site.heights, site.shape.columns)
-    write_grid("plots", study.owners, site.shape.columns)
+    write_grid("plots", study.plots, site.shape.columns)
     if site.is_dam.has(true) { return scene() }
     expect run_command(report_command(study))
       == refused("--dam: give at least one dam line (see --help)")
