@@ -130,12 +130,12 @@ fn remove_hollow(
 ) -> Hollow {
   spec site = flood.site
   proved require flood.spills.has(spill)
-    and regions.is_remainder(site.flowing(), sunken_ground(flood), is_unlisted)
+    and regions.is_union_of_regions(site.flowing(), sunken_ground(flood), is_unlisted)
     and is_unlisted[spill.into]
   proved require escapes == site.escapes(site.heights[spill.pass] + 1)
   claim result.join_level == site.heights[spill.pass] and result.has(site, spill.into)
   claim is_hollow(site, result) and is_measured(site, result)
-  claim regions.is_remainder(site.flowing(), sunken_ground(flood), is_unlisted)
+  claim regions.is_union_of_regions(site.flowing(), sunken_ground(flood), is_unlisted)
     and (old is_unlisted)[result.bottom]
   claim every cell, was_unlisted in old is_unlisted {
     is_unlisted[cell] == (was_unlisted and not result.has(site, cell))

@@ -141,12 +141,12 @@ fn remove_piece(
   first_cell: Cell,
 ) -> Piece {
   proved require plots.size == fates.size
-    and regions.is_remainder(moves, newly_cut_off_ground(fates), is_unlisted)
+    and regions.is_union_of_regions(moves, newly_cut_off_ground(fates), is_unlisted)
   proved require first_cell < is_unlisted.size
     and is_unlisted[first_cell]
     and every cell in 0..first_cell { not is_unlisted[cell] }
   claim result.first_cell == first_cell and is_piece(moves, plots, fates, result)
-  claim regions.is_remainder(moves, newly_cut_off_ground(fates), is_unlisted)
+  claim regions.is_union_of_regions(moves, newly_cut_off_ground(fates), is_unlisted)
   claim every cell in 0..=first_cell { not is_unlisted[cell] }
   claim every plot: Int {
     result.cells_of(plot) + marked_cells(plots, is_unlisted, plot)

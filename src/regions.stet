@@ -67,14 +67,14 @@ pub fn remove_region(moves: Moves, edit is_open: List<Bool>, seeds: [Cell]) -> L
   region
 }
 
-// What's left of some ground once whole regions have been removed from it.
-pub spec fn is_remainder(moves: Moves, ground: [Bool], left: [Bool]) -> Bool {
+// Each region of the ground is either all left or all gone, and nothing else is left.
+pub spec fn is_union_of_regions(moves: Moves, ground: [Bool], left: [Bool]) -> Bool {
   routes.is_closed(moves, ground, left) and every cell, is_left in left {
     if is_left { ground[cell] }
   }
 }
 
-// A region that's removed from a remainder is a whole region of the ground, so it doesn't matter
+// A region that's removed from such a union is a whole region of the ground, so it doesn't matter
 // which were removed before it.
 pub proof fn removes_whole_region(
   moves: Moves,
@@ -83,12 +83,14 @@ pub proof fn removes_whole_region(
   after: [Bool],
   seed: Cell,
 ) {
-  require is_remainder(moves, ground, before) and after.size == before.size and seed < before.size
+  require is_union_of_regions(moves, ground, before)
+    and after.size == before.size
+    and seed < before.size
   require every cell, was_left in before {
     after[cell] == (was_left and not is_joined(moves, before, [seed], cell))
   }
 
-  claim is_remainder(moves, ground, after)
+  claim is_union_of_regions(moves, ground, after)
   claim every cell: Cell {
     is_joined(moves, before, [seed], cell)
       == (before[seed] and routes.has_route(moves, ground, seed, cell))
@@ -98,8 +100,7 @@ pub proof fn removes_whole_region(
     routes.has_route(moves, before, seed, cell)
       == (before[seed] and routes.has_route(moves, ground, seed, cell))
   } by {
-    // A route in the remainder is one in the ground, and one in the ground can't leave the
-    // remainder.
+    // A route in the union is one in the ground, and one in the ground can't leave the union.
     if routes.has_route(moves, before, seed, cell) {
       routes.opening_keeps_route(moves, before, ground, seed, cell)
     } else if before[seed] and routes.has_route(moves, ground, seed, cell) {

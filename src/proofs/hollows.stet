@@ -16,7 +16,7 @@ spec fn sunken_ground(flood: Flood) -> [Bool] {
 
 // Each sunken cell is either still unlisted, or in a listed hollow.
 spec fn is_listing(flood: Flood, is_unlisted: [Bool], hollows: [Hollow]) -> Bool {
-  regions.is_remainder(flood.site.flowing(), sunken_ground(flood), is_unlisted)
+  regions.is_union_of_regions(flood.site.flowing(), sunken_ground(flood), is_unlisted)
     and (every hollow in hollows {
       hollow.bottom < is_unlisted.size and not is_unlisted[hollow.bottom]
     })
