@@ -122,10 +122,9 @@ fn warn_of_stray_lines(register: Register, plots: [Int]) {
 
 fn warn_of_flooded_roads(flood: Flood, access: [Position], levels: [Int]) {
   claim warn.calls.size
-    == Int(levels.any(level => warnings.drowns_the_roads(flood.site, access, level)))
+    == Int(levels.any(level => warnings.has_flooded_roads(flood.site, access, level)))
 
-  level = warnings.roadless_level(flood, access, levels) else return
-  warn("level {level} floods every --access cell, so all dry land counts as cut off.")
+  if warnings.flooded_roads(flood, access, levels) is some(roads) { warn("{roads}") }
 }
 
 spec fn has_checked_roads(flood: Flood, access: [Position], levels: [Int]) -> Bool {

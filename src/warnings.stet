@@ -39,20 +39,30 @@ pub fn stray_lines(register: Register, plots: [Int]) -> StrayLines? {
   }
 }
 
-pub spec fn drowns_the_roads(site: Site, access: [Position], level: Int) -> Bool {
+// The lowest of a run's levels that floods every road, and doesn't escape.
+pub data FloodedRoads { level: Int }
+
+pub FloodedRoads is Shown {
+  fn text(self) -> Text {
+    "level {@level} floods every --access cell, so all dry land counts as cut off."
+  }
+}
+
+pub spec fn has_flooded_roads(site: Site, access: [Position], level: Int) -> Bool {
   not access.is_empty() and not site.escapes(level) and every road in access {
     site.shape.has(road) and site.floods(site.shape.cell_at(road), level)
   }
 }
 
-// Returns the lowest of the levels that floods every road, and doesn't escape.
-pub fn roadless_level(flood: Flood, access: [Position], levels: [Int]) -> Int? {
+pub fn flooded_roads(flood: Flood, access: [Position], levels: [Int]) -> FloodedRoads? {
   require every road in access { flood.site.shape.has(road) }
-  claim (result is not none) == any level in levels { drowns_the_roads(flood.site, access, level) }
-  claim if result is some(lowest) {
-    levels.has(lowest) and drowns_the_roads(flood.site, access, lowest) and every level in levels {
-      level >= lowest or not drowns_the_roads(flood.site, access, level)
-    }
+  claim (result is not none) == any level in levels { has_flooded_roads(flood.site, access, level) }
+  claim if result is some(found) {
+    levels.has(found.level)
+      and has_flooded_roads(flood.site, access, found.level)
+      and every level in levels {
+        level >= found.level or not has_flooded_roads(flood.site, access, level)
+      }
   }
 
   if access.is_empty() { return none }
@@ -61,5 +71,5 @@ pub fn roadless_level(flood: Flood, access: [Position], levels: [Int]) -> Int? {
     try levels.filter(level => access.all(road => flood.covers(shape.cell_at(road), level))).min()
 
   // If that level escapes, so does every higher one.
-  if flood.escapes(lowest) { none } else { lowest }
+  if flood.escapes(lowest) { none } else { FloodedRoads { level: lowest } }
 }

@@ -31,12 +31,12 @@ expect_text out usage
 
 # A warning that can't be written changes neither the output nor the exit code.
 printf '9 9 9 9\n9 0 1 9\n9 9 9 9\n' > pond
-drowned='"$PROGRAM" map pond --dam 1,1 --start 2,2 --level 2 --access 2,3'
-expect_exit 0 sh -c "$drowned"
+flooded_roads='"$PROGRAM" map pond --dam 1,1 --start 2,2 --level 2 --access 2,3'
+expect_exit 0 sh -c "$flooded_roads"
 expect_text err 'level 2 floods every --access cell'
 mv out expected
 if [ -w /dev/full ]; then
-  expect_exit 0 sh -c "$drowned 2> /dev/full"
+  expect_exit 0 sh -c "$flooded_roads 2> /dev/full"
   diff expected out
 fi
 
