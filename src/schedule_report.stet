@@ -1,7 +1,8 @@
 // Writes a schedule of compensation as CSV, by plot, by owner or by level.
 import ./cell_area { CellArea, scaled }
 import ./compensation { Award }
-import ./schedule { Candidate, Costing, Offer }
+import ./offers { Offer }
+import ./schedule { Candidate, Costing }
 import ./water_report { escape_flag }
 
 pub table Table | heading: Str {
@@ -25,7 +26,7 @@ pub fn write<E>(candidates: [Candidate], by: Table, area: CellArea, add: fn([u8]
 fn rows(costing: Costing, by: Table, area: CellArea) -> List<Text> {
   match by {
     :plot => costing.awards.map(award => plot_row(award, area))
-    :owner => costing.offers().map(offer => owner_row(offer))
+    :owner => offers.from_costing(costing).map(offer => owner_row(offer))
     :level => [level_row(costing, area)]
   }
 }
