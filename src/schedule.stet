@@ -1,4 +1,6 @@
 // Works out what each candidate level takes from each plot, and what that costs.
+part schedule_guarantees, proofs/schedule
+
 import ./compensation { Award, Loss, Money, Terms }
 import ./flood { Flood }
 import ./land { Fate, Raising }
@@ -35,61 +37,8 @@ pub Problem is Shown {
   }
 }
 
-// What a level does, before it's priced.
-data Impact { added_storage: i128, losses: List<(Int, Loss)> }
-
-spec fn is_loss_of(plots: [Int], fates: [Fate], plot: Int, loss: Loss) -> Bool {
-  loss.newly_flooded == cells_with(plots, fates, plot, :newly_flooded)
-    and loss.newly_cut_off == cells_with(plots, fates, plot, :newly_cut_off)
-    and loss.remainder == cells_with(plots, fates, plot, :keeps_access)
-    and loss.already_cut_off == cells_with(plots, fates, plot, :already_cut_off)
-}
-
-spec fn is_affected(plots: [Int], fates: [Fate], plot: Int) -> Bool {
-  cells_with(plots, fates, plot, :newly_flooded) + cells_with(plots, fates, plot, :newly_cut_off)
-    > 0
-}
-
-// Each affected plot is listed once, in order of number, and no other is.
-spec fn are_losses(plots: [Int], fates: [Fate], losses: [(Int, Loss)]) -> Bool {
-  (every plot: Int {
-    is_affected(plots, fates, plot) == any entry in losses { entry.0 == plot }
-  })
-    and (every entry in losses { is_loss_of(plots, fates, entry.0, entry.1) })
-    and every i in 1..losses.size { losses[i - 1].0 < losses[i].0 }
-}
-
-spec fn is_impact_of(site: Site, plots: [Int], raising: Raising, impact: Impact) -> Bool {
-  impact.added_storage == water_volume(site, raising.proposed) - water_volume(site, raising.present)
-    and are_losses(plots, land.all_fates(site, raising), impact.losses)
-}
-
-spec fn is_priced_by(register: Register, terms: Terms, costing: Costing) -> Bool {
-  every award in costing.awards {
-    register.get(award.plot) is some(holding) and award.follows(holding, terms)
-  }
-}
-
-spec fn Costing.losses(self) -> [(Int, Loss)] { @awards.map(award => (award.plot, award.loss)) }
-
-pub spec fn is_candidate_of(
-  site: Site,
-  plots: [Int],
-  raising: Raising,
-  register: Register,
-  terms: Terms,
-  candidate: Candidate,
-) -> Bool {
-  candidate.level == raising.proposed
-    and (candidate.costing is none) == site.escapes(raising.proposed)
-    and if candidate.costing is some(costing) {
-      costing.added_storage
-          == water_volume(site, raising.proposed) - water_volume(site, raising.present)
-        and are_losses(plots, land.all_fates(site, raising), costing.losses())
-        and is_priced_by(register, terms, costing)
-    }
-}
-
+// Returns a candidate for each raising. Every level's losses are found before any is priced, so
+// that a refusal can name all the plots that the register lacks.
 pub fn candidates(
   flood: Flood,
   plots: [Int],
@@ -120,6 +69,61 @@ pub fn candidates(
   }
 
   found
+}
+
+pub spec fn is_candidate_of(
+  site: Site,
+  plots: [Int],
+  raising: Raising,
+  register: Register,
+  terms: Terms,
+  candidate: Candidate,
+) -> Bool {
+  candidate.level == raising.proposed
+    and (candidate.costing is none) == site.escapes(raising.proposed)
+    and if candidate.costing is some(costing) {
+      costing.added_storage
+          == water_volume(site, raising.proposed) - water_volume(site, raising.present)
+        and are_losses(plots, land.all_fates(site, raising), costing.losses())
+        and is_priced_by(register, terms, costing)
+    }
+}
+
+// Each affected plot is listed once, in order of number, and no other is.
+spec fn are_losses(plots: [Int], fates: [Fate], losses: [(Int, Loss)]) -> Bool {
+  (every plot: Int {
+    is_affected(plots, fates, plot) == any entry in losses { entry.0 == plot }
+  })
+    and (every entry in losses { is_loss_of(plots, fates, entry.0, entry.1) })
+    and every i in 1..losses.size { losses[i - 1].0 < losses[i].0 }
+}
+
+spec fn is_loss_of(plots: [Int], fates: [Fate], plot: Int, loss: Loss) -> Bool {
+  loss.newly_flooded == cells_with(plots, fates, plot, :newly_flooded)
+    and loss.newly_cut_off == cells_with(plots, fates, plot, :newly_cut_off)
+    and loss.remainder == cells_with(plots, fates, plot, :keeps_access)
+    and loss.already_cut_off == cells_with(plots, fates, plot, :already_cut_off)
+}
+
+spec fn is_affected(plots: [Int], fates: [Fate], plot: Int) -> Bool {
+  cells_with(plots, fates, plot, :newly_flooded) + cells_with(plots, fates, plot, :newly_cut_off)
+    > 0
+}
+
+spec fn is_priced_by(register: Register, terms: Terms, costing: Costing) -> Bool {
+  every award in costing.awards {
+    register.get(award.plot) is some(holding) and award.follows(holding, terms)
+  }
+}
+
+spec fn Costing.losses(self) -> [(Int, Loss)] { @awards.map(award => (award.plot, award.loss)) }
+
+// What a level does, before it's priced.
+data Impact { added_storage: i128, losses: List<(Int, Loss)> }
+
+spec fn is_impact_of(site: Site, plots: [Int], raising: Raising, impact: Impact) -> Bool {
+  impact.added_storage == water_volume(site, raising.proposed) - water_volume(site, raising.present)
+    and are_losses(plots, land.all_fates(site, raising), impact.losses)
 }
 
 // Returns none if water escapes.
@@ -204,158 +208,4 @@ fn cost(impact: Impact, register: Register, terms: Terms) -> Costing? {
   }
 
   Costing { added_storage: impact.added_storage, awards, total }
-}
-
-// A plot that's paid at one level is paid at least as much at any higher one that doesn't escape.
-pub spec fn Candidate.pays_at_most(self, higher: Candidate) -> Bool {
-  if @costing is some(below) and higher.costing is some(above) {
-    every award in below.awards {
-      any later in above.awards { later.plot == award.plot and later.amount >= award.amount }
-    }
-  }
-}
-
-// The two candidates may come from separate runs, and the terms may have any allowance.
-pub proof fn higher_level_pays_no_less(
-  site: Site,
-  plots: [Int],
-  lower: Raising,
-  higher: Raising,
-  register: Register,
-  terms: Terms,
-  below: Candidate,
-  above: Candidate,
-) {
-  require plots.size == site.heights.size and lower.is_up_to(higher)
-  require is_candidate_of(site, plots, lower, register, terms, below)
-  require is_candidate_of(site, plots, higher, register, terms, above)
-  claim below.pays_at_most(above)
-
-  fates = land.all_fates(site, lower)
-  later_fates = land.all_fates(site, higher)
-  prove every cell in 0..fates.size { fates[cell].can_become(later_fates[cell]) } by {
-    land.higher_level_spares_nothing(site, lower, higher, cell)
-  }
-
-  if below.costing is some(cheaper) and above.costing is some(dearer) {
-    prove every award in cheaper.awards {
-      any later in dearer.awards { later.plot == award.plot and later.amount >= award.amount }
-    } by {
-      counts_grow(plots, fates, later_fates, award.plot)
-      listed_iff_affected(plots, fates, cheaper, award.plot)
-      listed_iff_affected(plots, later_fates, dearer, award.plot)
-      if dearer.awards.first_where(later => later.plot == award.plot) is some(later) {
-        compensation.greater_loss_earns_no_less(
-          award.loss,
-          later.loss,
-          register[award.plot].rate,
-          terms,
-        )
-      }
-    }
-  }
-}
-
-// With an allowance, the same plots lose the same land and are bought out alike. Between them, a
-// plot's owners get just one allowance more, or at most that if it's bought out.
-pub proof fn allowance_is_paid_once(
-  site: Site,
-  plots: [Int],
-  raising: Raising,
-  register: Register,
-  terms: Terms,
-  plain: Candidate,
-  fenced: Candidate,
-) {
-  require is_candidate_of(site, plots, raising, register, Terms { ..terms, fencing: 0 }, plain)
-  require is_candidate_of(site, plots, raising, register, terms, fenced)
-  claim (plain.costing is none) == (fenced.costing is none)
-  claim if plain.costing is some(bare) and fenced.costing is some(full) {
-    (every plot: Int {
-      (any award in bare.awards { award.plot == plot })
-        == any award in full.awards { award.plot == plot }
-    })
-      and every base in bare.awards {
-        every award in full.awards {
-          if award.plot == base.plot { award.only_adds(terms.fencing, base) }
-        }
-      }
-  }
-
-  if plain.costing is some(bare) and fenced.costing is some(full) {
-    prove every plot: Int {
-      (any award in bare.awards { award.plot == plot })
-        == any award in full.awards { award.plot == plot }
-    }
-  }
-}
-
-spec fn dry_cells(site: Site, plots: [Int], plot: Int, level: Int) -> Int {
-  range_list(0, plots.size).count(cell => plots[cell] == plot and not site.floods(cell, level))
-}
-
-// A plot is never bought for less than the full price of all its land that's dry today.
-pub proof fn buyout_pays_for_all_dry_land(
-  site: Site,
-  plots: [Int],
-  raising: Raising,
-  register: Register,
-  terms: Terms,
-  candidate: Candidate,
-) {
-  require plots.size == site.heights.size
-  require is_candidate_of(site, plots, raising, register, terms, candidate)
-  claim if candidate.costing is some(costing) {
-    every award in costing.awards {
-      dry = dry_cells(site, plots, award.plot, raising.present)
-      if award.is_bought_out {
-        award.amount.units >= compensation.land_cents(100 * dry, register[award.plot].rate, terms)
-      }
-    }
-  }
-
-  if candidate.costing is some(costing) {
-    prove every award in costing.awards {
-      award.loss.dry_today() == dry_cells(site, plots, award.plot, raising.present)
-    } by {
-      loss_counts_all_dry_land(site, plots, raising, award.plot, award.loss)
-    }
-  }
-}
-
-proof fn loss_counts_all_dry_land(
-  site: Site,
-  plots: [Int],
-  raising: Raising,
-  plot: Int,
-  loss: Loss,
-) {
-  require plots.size == site.heights.size
-  require is_loss_of(plots, land.all_fates(site, raising), plot, loss)
-  claim loss.dry_today() == dry_cells(site, plots, plot, raising.present)
-}
-
-proof fn listed_iff_affected(plots: [Int], fates: [Fate], costing: Costing, plot: Int) {
-  require are_losses(plots, fates, costing.losses())
-  claim is_affected(plots, fates, plot) == any award in costing.awards { award.plot == plot }
-  claim every award in costing.awards { is_loss_of(plots, fates, award.plot, award.loss) }
-}
-
-proof fn counts_grow(plots: [Int], fates: [Fate], later: [Fate], plot: Int) {
-  spec flooded =
-    cells_with(plots, later, plot, :newly_flooded) - cells_with(plots, fates, plot, :newly_flooded)
-  spec cut_off =
-    cells_with(plots, later, plot, :newly_cut_off) - cells_with(plots, fates, plot, :newly_cut_off)
-  spec kept =
-    cells_with(plots, later, plot, :keeps_access) - cells_with(plots, fates, plot, :keeps_access)
-  spec stranded = cells_with(plots, later, plot, :already_cut_off)
-    - cells_with(plots, fates, plot, :already_cut_off)
-
-  require plots.size == fates.size and later.size == fates.size
-  require every cell in 0..fates.size { fates[cell].can_become(later[cell]) }
-
-  claim flooded >= 0
-    and flooded + cut_off >= 0
-    and flooded + cut_off + kept + stranded == 0
-    and kept <= 0
 }
