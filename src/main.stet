@@ -329,13 +329,7 @@ fn run_schedule(
   }
 
   // A higher level never lowers a plot's amount.
-  claim before schedule_report.write(used, _, _, _) {
-    every below in used {
-      every above in used {
-        if below.level <= above.level { below.pays_at_most(above) }
-      }
-    }
-  }
+  claim before schedule_report.write(used, _, _, _) { schedule.amounts_never_fall(used) }
 
   claim if succeeds {
     result == if asked.levels.given.any(level => flood.site.escapes(level)) { 1 } else { 0 }
@@ -351,25 +345,6 @@ fn run_schedule(
 
   candidates = schedule.candidates(flood, plots, raisings, register, terms) catch problem {
     fail Refusal { message: "{problem}" }
-  }
-
-  prove every i, below in candidates {
-    every j, above in candidates {
-      if below.level <= above.level { below.pays_at_most(above) }
-    }
-  } by {
-    if i < j {
-      schedule.higher_level_pays_no_less(
-        flood.site,
-        plots,
-        raisings[i],
-        raisings[j],
-        register,
-        terms,
-        below,
-        above,
-      )
-    }
   }
 
   warn_of_stray_lines(register, plots)

@@ -52,6 +52,12 @@ pub fn candidates(
     }
   }
 
+  claim if succeeds and plots.size == flood.site.heights.size and differ_only_in_level(raisings) {
+    amounts_never_fall(result)
+  } by {
+    no_pair_of_levels_falls(flood.site, plots, raisings, register, terms, result)
+  }
+
   curve = Curve(flood)
   impacts = raisings.map(raising => impact_of(flood, curve, plots, raising))
   missing = unregistered_plots(impacts, register)

@@ -51,6 +51,23 @@ pub proof fn higher_level_pays_no_less(
   }
 }
 
+// The same holds between any two levels of one schedule, as `candidates` claims.
+pub spec fn amounts_never_fall(priced: [Candidate]) -> Bool {
+  every below in priced {
+    every above in priced {
+      if below.level <= above.level { below.pays_at_most(above) }
+    }
+  }
+}
+
+spec fn differ_only_in_level(raisings: [Raising]) -> Bool {
+  every lower in raisings {
+    every higher in raisings {
+      if lower.proposed <= higher.proposed { lower.is_up_to(higher) }
+    }
+  }
+}
+
 // With an allowance, the same plots lose the same land and are bought out alike. Between them, a
 // plot's owners get just one allowance more, or at most that if it's bought out.
 pub proof fn allowance_is_paid_once(

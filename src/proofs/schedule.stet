@@ -1,4 +1,4 @@
-// Lemmas about a plot's counts of cells, for the proofs in schedule_guarantees.stet.
+// The lemmas behind the rules in schedule_guarantees.stet.
 part of schedule
 
 proof fn loss_counts_all_dry_land(
@@ -36,4 +36,28 @@ proof fn counts_grow(plots: [Int], fates: [Fate], later: [Fate], plot: Int) {
     and flooded + cut_off >= 0
     and flooded + cut_off + kept + stranded == 0
     and kept <= 0
+}
+
+proof fn no_pair_of_levels_falls(
+  site: Site,
+  plots: [Int],
+  raisings: [Raising],
+  register: Register,
+  terms: Terms,
+  priced: [Candidate],
+) {
+  require plots.size == site.heights.size and differ_only_in_level(raisings)
+  require priced.size == raisings.size and every at, candidate in priced {
+    is_candidate_of(site, plots, raisings[at], register, terms, candidate)
+  }
+
+  claim amounts_never_fall(priced)
+
+  prove every i, below in priced {
+    every j, above in priced {
+      if below.level <= above.level { below.pays_at_most(above) }
+    }
+  } by {
+    higher_level_pays_no_less(site, plots, raisings[i], raisings[j], register, terms, below, above)
+  }
 }
