@@ -1,7 +1,5 @@
 // Checks what the user gave against the grid of heights, and words what's wrong with it.
-import ./compensation { Allowance, Money }
 import ./dam
-import ./figures
 import ./flood { Flood }
 import ./grid { Cell, Position, Shape }
 import ./grid_file { Grid }
@@ -132,59 +130,25 @@ pub fn raising(
   Raising { present: present_level, proposed, entrances: entrances(flood, present_level, access) }
 }
 
-// The allowance as it's written on the command line, which is stricter than Money's own form.
-pub data Fencing { allowance: Allowance }
-
-pub Fencing is Shown {
-  fn text(self) -> Text { "{@allowance}" }
-}
-
-pub Fencing is FromText {
-  misfit =
-    "must be 0 or more, with at most two decimal places, and no larger than 92233720368547758.07"
-
-  fn read(text: Str) -> Fencing? {
-    Fencing { allowance: try Allowance.of(try figures.parse<Money>(text)) }
-  }
-}
-
-// The candidates for a schedule, in the order given.
-pub data Levels { given: List<Int> }
-
-pub Levels is Shown {
-  fn text(self) -> Text { @given.map(level => "{level}").join(",") }
-}
-
-pub Levels is FromText {
-  misfit = "must be whole numbers with commas between them"
-
-  fn read(text: Str) -> Levels? {
-    var given = List<Int>()
-    for level in text.split(',') { given.push(try level.to_int()) }
-    Levels { given }
-  }
-}
-
 pub spec fn are_raisings_of(
   at: Site,
   present: Int?,
-  levels: Levels,
+  levels: [Int],
   access: [Position],
   made: [Raising],
 ) -> Bool {
-  made.size == levels.given.size and every i, level in levels.given.sorted() {
-    is_raising_of(at, present, level, access, made[i])
-  }
+  made.size == levels.size
+    and every i, level in levels.sorted() { is_raising_of(at, present, level, access, made[i]) }
 }
 
 // Returns a raising from the present level to each candidate, lowest first.
-pub fn raisings(flood: Flood, present: Int?, levels: Levels, access: [Position]) -> List<Raising> {
+pub fn raisings(flood: Flood, present: Int?, levels: [Int], access: [Position]) -> List<Raising> {
   claim if succeeds { are_raisings_of(flood.site, present, levels, access, result) }
   claim if succeeds {
     every i in 1..result.size { result[i - 1].proposed < result[i].proposed }
   }
 
-  rising = levels.given.sorted()
+  rising = levels.sorted()
   for at in 1..rising.size {
     if rising[at - 1] == rising[at] { fail Refusal { message: "--levels has {rising[at]} twice" } }
   }

@@ -8,10 +8,11 @@ import ./dam
 import ./flood { Flood }
 import ./grid { Position }
 import ./grid_file { Grid }
-import ./inputs { Fencing, Refusal }
+import ./inputs { Refusal }
 import ./land { Fate }
 import ./land_report
 import ./maps
+import ./option_values { Fencing, Levels }
 import ./register { Register }
 import ./schedule { Candidate }
 import ./schedule_report
@@ -51,7 +52,7 @@ data Drawing {
 }
 
 data Schedule {
-  levels: inputs.Levels,  // the candidate water levels, such as 104,106
+  levels: Levels,  // the candidate water levels, such as 104,106
   present: Int?,  // the water level today, if there's a reservoir already
   access: List<Position>,  // where a road comes in. Without it, the whole rim gives access
   cell_area: CellArea = 1,  // the area of one cell, such as 6.25
@@ -298,7 +299,7 @@ spec fn is_schedule_of(
   }
 
   any inputs.raisings(_, _, _, _) returned raisings {
-    inputs.are_raisings_of(flood.site, asked.present, asked.levels, asked.access, raisings)
+    inputs.are_raisings_of(flood.site, asked.present, asked.levels.given, asked.access, raisings)
       and candidates.size == raisings.size
       and every at, candidate in candidates {
         schedule.is_candidate_of(flood.site, plots, raisings[at], register, terms, candidate)
@@ -335,7 +336,7 @@ fn run_schedule(
     result == if asked.levels.given.any(level => flood.site.escapes(level)) { 1 } else { 0 }
   }
 
-  raisings = inputs.raisings(flood, asked.present, asked.levels, asked.access)
+  raisings = inputs.raisings(flood, asked.present, asked.levels.given, asked.access)
   terms = Terms {
     cell_area: asked.cell_area,
     cut_off_percent: asked.cut_off_percent,
