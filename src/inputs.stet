@@ -111,18 +111,9 @@ pub fn raising(
   }
 
   start_height = flood.site.heights[flood.site.start]
-  advice = if present == start_height {
-    ". If the heights show the lake's surface, --present should be one higher"
-  } else {
-    ""
-  }
-
-  check_start_is_wet(start_height, option, proposed, advice)
-  if present is some(level) {
-    check_start_is_wet(start_height, "--present", level, advice)
-    if level > proposed {
-      fail Refusal { message: "--present {level} is above {option} {proposed}" }
-    }
+  check_start_is_wet(start_height, present, proposed, option)
+  if present is some(level) and level > proposed {
+    fail Refusal { message: "--present {level} is above {option} {proposed}" }
   }
 
   // Water that's level with the start covers nothing, so that stands for a dry valley.
@@ -156,13 +147,26 @@ pub fn raisings(flood: Flood, present: Int?, levels: [Int], access: [Position]) 
   rising.map(level => raising(flood, present, level, access, "--levels"))
 }
 
-// Such a level would flood nothing, though a real lake might stand in lower ground near the start.
-fn check_start_is_wet(height: Int, option: Str, level: Int, advice: Str) {
-  if level <= height {
-    fail Refusal {
-      message: "{option} {level} doesn't cover the starting cell, whose height is {height}{advice}",
-    }
+// Refuses a level that doesn't cover the start, naming the proposed one if neither does. Such a
+// level would flood nothing, though a real lake might stand in lower ground near the start.
+fn check_start_is_wet(height: Int, present: Int?, proposed: Int, option: Str) {
+  too_low = if proposed <= height {
+    "{option} {proposed}"
+  } else if present is some(level) and level <= height {
+    "--present {level}"
+  } else {
+    return
   }
+
+  var message = "{too_low} doesn't cover the starting cell, whose height is {height}"
+
+  // A survey of the lake's surface puts the start exactly at the present level. Then --present has
+  // to change too, whichever level is named.
+  if present == height {
+    message += ". If the heights show the lake's surface, --present should be one higher"
+  }
+
+  fail Refusal { message }
 }
 
 fn entrances(flood: Flood, present: Int, access: [Position]) -> List<Cell> {
