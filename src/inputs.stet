@@ -110,14 +110,12 @@ pub fn raising(
     every cell: Cell { not flood.site.floods(cell, result.present) }
   }
 
-  start_height = flood.site.heights[flood.site.start]
-  check_start_is_wet(start_height, present, proposed, option)
+  check_start_is_wet(flood.site.heights[flood.site.start], present, proposed, option)
   if present is some(level) and level > proposed {
     fail Refusal { message: "--present {level} is above {option} {proposed}" }
   }
 
-  // Water that's level with the start covers nothing, so that stands for a dry valley.
-  present_level = present else start_height
+  present_level = present else flood.site.empty_level()
   Raising { present: present_level, proposed, entrances: entrances(flood, present_level, access) }
 }
 

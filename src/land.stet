@@ -6,7 +6,7 @@ import ./routes
 import ./sites { Site, raising_dries_nothing }
 
 pub data Raising {
-  present: Int,
+  present: Int,  // If the valley is dry today, this is the site's empty level.
   proposed: Int,
   entrances: List<Cell>,  // Land has access if someone can walk to it from one of these.
 } where present <= proposed

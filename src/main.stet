@@ -237,7 +237,7 @@ fn run_report(flood: Flood, plots: [Int], report: Report, add: fn([u8]) fails io
   raising = inputs.raising(flood, report.present, report.level, report.access)
   warn_of_flooded_roads(flood, report.access, [report.level])
   area = report.cell_area
-  water_report.write_summary(flood, raising, area, add)
+  water_report.write_summary(flood, report.present, report.level, area, add)
   water_report.write_storage(flood, raising, report.step, area, add)
   water_report.write_hollows(flood, raising.proposed, area, add)
 

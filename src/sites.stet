@@ -31,6 +31,9 @@ pub fn Site.can_flood(self, cell: Cell) -> Bool {
   not @is_dam[cell] and not @is_unsurveyed(cell)
 }
 
+// Water at this level covers nothing, not even the start, so it stands for a dry valley.
+pub fn Site.empty_level(self) -> Int { @heights[@start] }
+
 // Water escapes if it covers an exit, since the ground on one of its sides is unknown.
 pub fn Site.is_exit(self, cell: Cell) -> Bool {
   require cell < @heights.size

@@ -11,10 +11,15 @@ pub type Step = Int where it >= 1
 
 pub const escape_flag = "ESCAPES"
 
-pub fn write_summary<E>(flood: Flood, raising: Raising, area: CellArea, add: fn([u8]) fails E) {
-  has_water = flood.covers(flood.site.start, raising.present)
-  add("Present level: {if has_water { "{raising.present}" } else { "none" }}\n")
-  add("Proposed level: {raising.proposed}\n")
+pub fn write_summary<E>(
+  flood: Flood,
+  present: Int?,
+  proposed: Int,
+  area: CellArea,
+  add: fn([u8]) fails E,
+) {
+  add("Present level: {present.map(level => "{level}") else "none"}\n")
+  add("Proposed level: {proposed}\n")
   add("Area of one cell: {scaled(1, area)}\n")
   if flood.outlet() is some(outlet) {
     add("{escape_notice(flood.site.shape, outlet)}\n")
@@ -35,7 +40,7 @@ pub fn write_storage<E>(
   add: fn([u8]) fails E,
 ) {
   curve = Curve(flood)
-  empty_level = flood.site.heights[flood.site.start]
+  empty_level = flood.site.empty_level()
   highest_held = min(curve.outlet?.level else raising.proposed, raising.proposed)
   headings: List<Text> = ["level", "area", "volume"]
   var table = Columns(headings)
