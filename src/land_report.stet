@@ -1,6 +1,6 @@
 // The part of the report that's about the land: each plot's account, and what's cut off.
 import ./cell_area { CellArea, scaled }
-import ./columns { Columns }
+import ./columns
 import ./land { Fate }
 import ./ledger { Account, Piece }
 import ./moves { Moves }
@@ -9,13 +9,14 @@ pub fn write_plots<E>(plots: [Int], fates: [Fate], area: CellArea, add: fn([u8])
   accounts = ledger.accounts(plots, fates).entry_list().sorted_by(entry => entry.key)
   var rows = accounts.map(entry => account_row("{entry.key}", entry.value, area))
   rows.push(account_row("all", ledger.grand_total(fates), area))
-  headings: List<Text> = [
-    "plot", "total", "flooded", "dry", "newly flooded", "newly cut off", "already cut off",
-  ]
-  var table = Columns(headings)
-  for row in rows { table.widen_for(row) }
-  add("\nArea of each plot\n{table.line(headings)}")
-  for row in rows { add(table.line(row)) }
+  add("\nArea of each plot\n")
+  columns.write_table(
+    ["plot", "total", "flooded", "dry", "newly flooded", "newly cut off", "already cut off"],
+    add_row => {
+      for row in rows { add_row(row) }
+    },
+    add,
+  )
 }
 
 fn account_row(name: Str, account: Account, area: CellArea) -> List<Text> {
@@ -39,16 +40,19 @@ pub fn write_cut_off<E>(
 ) {
   add("\nDry land newly cut off from access\n")
   pieces = ledger.cut_off_pieces(moves, plots, fates)
-  if pieces.is_empty() { return add("none\n") }
   rows: List<List<Text>> = pieces.map(piece => [
     "{moves.shape.position(piece.first_cell)}",
     scaled(piece.cells_by_plot.values().sum(), area),
   ])
-  headings: List<Text> = ["piece at", "area"]
-  var table = Columns(headings)
-  for row in rows { table.widen_for(row) }
-  add(table.line(headings, "made up of"))
-  for at, piece in pieces { add(table.line(rows[at], shares(piece, area))) }
+  columns.write_table(
+    ["piece at", "area"],
+    add_row => {
+      for row in rows { add_row(row) }
+    },
+    note_heading: "made up of",
+    note: at => shares(pieces[at], area),
+    add,
+  )
 }
 
 fn shares(piece: Piece, area: CellArea) -> Text {

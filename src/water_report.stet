@@ -75,19 +75,14 @@ fn next_level(level: Int, raising: Raising, step: Step) -> Int {
 pub fn write_hollows<E>(flood: Flood, level: Int, area: CellArea, add: fn([u8]) fails E) {
   add("\nHollows, in the order they join\n")
   joined = hollows.joined_by(flood, level)
-  if joined.is_empty() { return add("none\n") }
-  headings: List<Text> = ["above level", "pass", "bottom", "area", "volume"]
-  var table = Columns(headings)
-  for hollow in joined { table.widen_for(hollow_row(flood, hollow, area)) }
-  add(table.line(headings))
-  for hollow in joined {
-    add(
-      table.line(
-        hollow_row(flood, hollow, area),
-        if hollow.storage is :escapes { escape_flag } else { "" },
-      )
-    )
-  }
+  columns.write_table(
+    ["above level", "pass", "bottom", "area", "volume"],
+    add_row => {
+      for hollow in joined { add_row(hollow_row(flood, hollow, area)) }
+    },
+    note: at => if joined[at].storage is :escapes { escape_flag } else { "" },
+    add,
+  )
 }
 
 fn hollow_row(flood: Flood, hollow: hollows.Hollow, area: CellArea) -> List<Text> {
