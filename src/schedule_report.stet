@@ -5,21 +5,30 @@ import ./offers { Offer }
 import ./schedule { Candidate, Costing }
 import ./water_report { escape_flag }
 
-pub table Table | heading: Str {
-  plot          | "level,plot,newly flooded,newly cut off,remainder,bought out,amount"
-  owner         | "level,owner,amount,made up of"
-  level         | "level,added storage,plots,bought out,newly flooded,newly cut off,amount"
+pub type Table = plot | owner | level
+
+table headings(by: Table) -> List<Text> {
+  :plot  => ["level", "plot", "newly flooded", "newly cut off", "remainder", "bought out", "amount"]
+  :owner => ["level", "owner", "amount", "made up of"]
+  :level => ["level", "added storage", "plots", "bought out", "newly flooded", "newly cut off", "amount"]
 }
 
 pub fn write<E>(candidates: [Candidate], by: Table, area: CellArea, add: fn([u8]) fails E) {
-  add("{by.heading}\n")
+  add("{headings(by).join(",")}\n")
   for Candidate { level, costing } in candidates {
     if costing is some(priced) {
       for row in rows(priced, by, area) { add("{level},{row}\n") }
     } else {
-      add("{level},{escape_flag}{",".repeat(by.heading.count(",") - 1)}\n")
+      add("{escape_row(level, by)}\n")
     }
   }
+}
+
+// Empty fields follow the flag, so that every row of the CSV has one for each heading.
+fn escape_row(level: Int, by: Table) -> Text {
+  var fields: List<Text> = ["{level}", escape_flag]
+  fields.grow_to(headings(by).size, "")
+  fields.join(",")
 }
 
 // A level's rows, without their first field.

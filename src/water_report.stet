@@ -32,6 +32,9 @@ pub fn escape_notice(shape: Shape, outlet: Outlet) -> Text {
   "Above level {outlet.level}, water escapes the surveyed grid at {shape.position(outlet.cell)}."
 }
 
+const storage_headings: List<Text> = ["level", "area", "volume"]
+
+// This table has no limit on its rows, so each is printed at once, with no pass to measure them.
 pub fn write_storage<E>(
   flood: Flood,
   raising: Raising,
@@ -40,16 +43,9 @@ pub fn write_storage<E>(
   add: fn([u8]) fails E,
 ) {
   curve = Curve(flood)
-  empty_level = flood.site.empty_level()
-  highest_held = min(curve.outlet?.level else raising.proposed, raising.proposed)
-  headings: List<Text> = ["level", "area", "volume"]
-  var table = Columns(headings)
-  for level in [empty_level, highest_held, raising.proposed] {
-    table.widen_for(["{level}"] + area_and_volume(curve.at(level), area))
-  }
-
-  add("\nStorage by level\n{table.line(headings)}")
-  var level = empty_level
+  table = storage_columns(curve, flood.site.empty_level(), raising.proposed, area)
+  add("\nStorage by level\n{table.line(storage_headings)}")
+  var level = flood.site.empty_level()
   while level < raising.proposed {
     level = next_level(level, raising, step)
     stored = curve.at(level)
@@ -57,8 +53,24 @@ pub fn write_storage<E>(
     if stored is :escapes { notes.push(escape_flag) }
     if level == raising.present { notes.push("present") }
     if level == raising.proposed { notes.push("proposed") }
-    add(table.line(["{level}"] + area_and_volume(stored, area), notes.join(", ")))
+    add(table.line(storage_row(level, stored, area), notes.join(", ")))
   }
+}
+
+// No row is wider than those of three levels. The longest level is at one end of the range, and the
+// area and the volume only grow until water escapes.
+fn storage_columns(curve: Curve, lowest: Int, highest: Int, area: CellArea) -> Columns {
+  highest_held = min(curve.outlet?.level else highest, highest)
+  var table = Columns(storage_headings)
+  for level in [lowest, highest_held, highest] {
+    table.widen_for(storage_row(level, curve.at(level), area))
+  }
+
+  table
+}
+
+fn storage_row(level: Int, stored: Storage, area: CellArea) -> List<Text> {
+  ["{level}"] + area_and_volume(stored, area)
 }
 
 // The table has the multiples of the step, and always the present and the proposed level.
