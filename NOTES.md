@@ -54,7 +54,6 @@ None.
 - The fencing allowance counts even for an affected plot that has no remainder to fence.
 - `--fencing` can't have an exponent, or a third decimal place even if that's 0. One that's above the limit on amounts is refused even if no plot would get it.
 - A schedule is accepted or refused alike whichever table `--by` chooses.
-- Owners' names are written as they are, even one that a spreadsheet would take for a formula.
 - A schedule's lines end with LF.
 
 **Warnings**
