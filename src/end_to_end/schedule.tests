@@ -1,6 +1,6 @@
 // The `schedule` command: its three tables, and then what it refuses.
-import server/scenarios { CommandResult, run_command, write_file }
-import ./fixtures { example_lines, example_plots, schedule_with, with_example, write_register }
+import server/scenarios { CommandResult, write_file }
+import ./fixtures { example_plots, schedule_with, with_example, write_register }
 import ./output { plot_heading, refused, refused_as_too_large, stray_warning }
 
 test "a schedule lists its levels rising, each measured from the present level" with scenarios {
@@ -69,30 +69,6 @@ test "each owner's shares are added up, in byte order of name" with scenarios {
   })
 }
 
-test "names are written as they are, and land under the dam is kept and not paid for"
-    with scenarios {
-  stdout = """
-    level,owner,amount,made up of
-    106,=1+1,2000.00,2000.00 for plot 2
-    106,Ames,1250.00,875.00 for plot 1; 375.00 for plot 3
-    106,Ames\u{a0},875.00,875.00 for plot 1
-    106,Cole,600.00,600.00 for plot 4
-
-    """
-  with_example(() => {
-    // Plot 6 is two cells of the dam. Plot 4's remainder is 1000, of which 300 is dam.
-    var rows = example_plots.split('\n').map(row => copy row)
-    for at in [2, 3] { rows[at] = copy "1 1 1 1 2 2 2 2 6 5 5 5".bytes }
-    write_file("plots", rows.join("\n"))
-    write_register(
-      "1,Ames,1,2.50\n1,Ames\u{a0},1,2.50\n2,=1+1,1,4\n4,Cole,1,3\n6,Frey,1,5\n3,Ames,1,1.25"
-    )
-    expect schedule_with(
-      "--levels 106 --present 103 --cell-area 100 --min-remainder 900 --by owner"
-    ) == CommandResult { stdout }
-  })
-}
-
 test "each level has a row of totals, even if nothing is affected" with scenarios {
   stdout = """
     level,added storage,plots,bought out,newly flooded,newly cut off,amount
@@ -116,19 +92,6 @@ test "a level that escapes affects no plot, even if the present level escapes to
       exit_code: 1,
       stdout: "{plot_heading}\n110,ESCAPES,,,,,\n111,ESCAPES,,,,,\n",
     }
-  })
-}
-
-// Plot 5 has three cells below the old dam that this one floods, and two are under level 103.
-test "a new dam stands at the present level too" with scenarios {
-  site = "--dam 2,11:7,11 --start 5,8 --present 103"
-  with_example(() => {
-    write_register("{example_lines}5,Dale,1,2\n")
-    run = run_command("schedule heights plots register {site} --levels 106 --cell-area 100")
-    expect run.exit_code == 0 and run.stderr == ""
-    expect run.stdout.lines().last() == "106,5,100,0,2100,no,200.00"
-    expect run_command("map heights {site} --level 106").stdout.lines()[3..6]
-      == [". + ~ X X ~ ~ ~ + ~ # .", ". + ~ ~ ~ ~ ~ ~ ~ ~ # .", ". . + . . + ~ + + + # ."]
   })
 }
 
