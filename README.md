@@ -244,13 +244,11 @@ The proofs begin once the files and options have been read, and end before anyth
 - A run that's refused gives neither warning.
 
 **Only tested**
-
-Tests check these things, and no proof does:
-- Who gets a schedule's leftover cents, the order of its owners, and the counts and areas in a level's row.
-- That a schedule is only refused for the reasons that this page and NOTES.md give.
-- Reading the files and options, refusing a repeated option, the wording of refusals, that a refusal gives no output, and exit codes other than 0 and 1.
-- The ties: which of a hollow's equal passes is named, including that it's on the side that the water comes from, the order of hollows that join at one level, and which of equally low cells is named for an escape.
-- That each table is printed, with the right figures in its rows, which levels `--step` lists, multiplying areas and volumes by the cell's area, the words and figures that a warning prints, the register's line numbers, the warning from `joins`, and all other printing.
+- No proof says who gets a schedule's leftover cents, what order its owners are in, or what the counts and areas in a level's row are.
+- No proof says that a schedule is only refused for the reasons that this page and NOTES.md give.
+- Reading the files and options is only tested. So are the refusal of a repeated option, the wording of refusals, the rule that a refusal gives no output, and exit codes other than 0 and 1.
+- These ties are only tested: which of a hollow's equal passes is named, including that it's on the side that the water comes from, the order of hollows that join at one level, and which of equally low cells is named for an escape.
+- All printing is only tested. That includes whether each table is printed with the right figures in its rows, which levels `--step` lists, multiplying areas and volumes by the cell's area, the words and figures of a warning, the register's line numbers, and the notice from `joins`.
 
 On generated terrain, with several roads and with gaps in the survey, every row that the four commands print, and each warning about the register or roads, is compared with a slow model. The built program is compared with formulas on three grids of four million cells, one of them with a quarter of a million hollows and as many islands, and one with 160,000 plots.
 
